@@ -1,0 +1,48 @@
+// Boards: cells on a lattice of whole numbers, and which of them are neighbors.
+//
+// Coordinates are exact, so no rounding can decide whether two cells touch.
+
+pub data Point { x: Int, y: Int }
+
+pub table Shape | corner_count: Int {
+  triangle      | 3
+  square        | 4
+  octagon       | 8
+}
+
+// A convex cell, with its corners in order around it.
+pub data Cell { shape: Shape, corners: List<Point> } where corners.size == shape.corner_count
+
+// What two cells have to share to be neighbors. Cells always meet corner to corner, so two that
+// share two corners share the side between them.
+pub table Touch | shared_corners: Int {
+  corners       | 1
+  sides         | 2
+}
+
+pub fn Touch.joins(self, a: Cell, b: Cell) -> Bool {
+  a.corners.count(corner => b.corners.has(corner)) >= @shared_corners
+}
+
+// Everywhere else, a cell is named by its position in `cells`.
+pub type Board {
+  pub readonly cells: List<Cell>,
+  pub readonly touch: Touch,
+  pub readonly neighbors: List<List<Int>>,
+}
+
+pub fn Board.new(take cells: List<Cell>, touch: Touch) -> Board {
+  neighbors = List.filled_by(cells.size, cell => find_neighbors(cells, touch, cell))
+  Board { cells, touch, neighbors }
+}
+
+pub fn Board.size(self) -> Size { @cells.size }
+
+fn find_neighbors(cells: [Cell], touch: Touch, cell: Int) -> List<Int> {
+  var found = List<Int>()
+  for other in 0..cells.size {
+    if other != cell and touch.joins(cells[cell], cells[other]) { found.push(other) }
+  }
+
+  found
+}
