@@ -1,4 +1,5 @@
 // These tests judge a tiling by its lines, as a reader does, and not by its lists of corners.
+import random
 import ./board { Board, Touch }
 
 fn sides(cell: Cell) -> List<(Point, Point)> {
@@ -67,10 +68,29 @@ fn expect_sound_tiling(cells: [Cell]) {
 }
 
 test "a tiling has all three shapes, no gaps, and the neighbors that it seems to have" {
-  expect_sound_tiling(each(Tiling.all).lay(each(Scale.all)))
+  var rng = random.new(each(0..12))
+  expect_sound_tiling(each(Tiling.all).lay(each(Scale.all), edit rng))
+}
+
+test "a board looks the same upside down" (tiling: Tiling, scale: Scale, seed: u32) {
+  var rng = random.new(seed)
+  positions = tiling.lay(scale, edit rng).map(reading_position)
+  sums = List.filled_by(positions.size, at => {
+    (first, last) = (positions[at], positions[positions.size - 1 - at])
+    (first.0 + last.0, first.1 + last.1)
+  })
+
+  expect sums.all(sum => sum == sums[0])
+}
+
+test "quilts and meadows differ from seed to seed" {
+  tiling = each(Tiling.quilt, Tiling.meadow)
+  var first = random.new(1), second = random.new(2)
+  expect tiling.lay(:medium, edit first) != tiling.lay(:medium, edit second)
 }
 
 test "four rosettes share the cells between them" {
-  cells = Tiling.rosette.lay(:small)
+  var rng = random.new(0)
+  cells = Tiling.rosette.lay(:small, edit rng)
   expect Shape.all.map(shape => cells.count(cell => cell.shape == shape)) == [24, 29, 4]
 }
