@@ -1,5 +1,6 @@
 // Small boards for tests that are worked out by hand.
 import ./board { Board, Cell, Point, Touch }
+import ./puzzles { Clues }
 
 // A plain grid of squares, whose cells are in reading order.
 pub fn grid(columns: Int, rows: Int, touch: Touch = :corners) -> Board {
@@ -12,4 +13,45 @@ pub fn grid(columns: Int, rows: Int, touch: Touch = :corners) -> Board {
   }
 
   Board(cells, touch)
+}
+
+// Reads a picture such as "1. .2", with a digit for a count. Spaces only set the rows apart.
+pub fn clues_of(picture: Str, total: Int? = none) -> Clues {
+  counts = picture.replace(" ", "").bytes.map(mark => mark.to_digit(10).map(digit => Int(digit)))
+  Clues { counts, total }
+}
+
+// Reads the same kind of picture, with a star for a truffle.
+pub fn truffles_of(picture: Str) -> List<Bool> {
+  picture.replace(" ", "").bytes.map(mark => mark == '*')
+}
+
+pub type Spot = truffle | blank | numbered
+
+// The true counts for a board that holds these spots.
+pub fn clues_for(board: Board, spots: [Spot]) -> Clues {
+  var counts = List<Int?>()
+  for cell, spot in spots {
+    count = board.neighbors[cell].count(near => spots[near] is :truffle)
+    counts.push(if spot is :numbered { count } else { none })
+  }
+
+  Clues { counts }
+}
+
+// Finds every answer by trying every way to fill the board.
+pub fn all_answers(board: Board, clues: Clues) -> List<List<Bool>> {
+  var answers = List<List<Bool>>()
+  for bits in 0..(1 << board.size()) {
+    truffles = List.filled_by(board.size(), cell => ((bits >> cell) & 1) == 1)
+    var fits = clues.total is none or clues.total == truffles.count(is_truffle => is_truffle)
+    for cell, count in clues.counts {
+      around = board.neighbors[cell].count(near => truffles[near])
+      if count is some(shown) and (truffles[cell] or around != shown) { fits = false }
+    }
+
+    if fits { answers.push(truffles) }
+  }
+
+  answers
 }

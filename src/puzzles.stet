@@ -1,0 +1,26 @@
+// What a puzzle is made of. Each list that's about cells has an item for every cell of the board.
+
+// All that the sheet tells a reader, apart from the board.
+pub data Clues {
+  counts: List<Int?>,  // none for a cell that the reader has to decide
+  total: Int? = none,
+}
+
+// Why some cells can be decided. Each Int is a cell that shows a count.
+pub type Reason =
+  // The count has all its truffles, so its undecided neighbors are empty.
+  | satisfied(Int)
+  // The count needs a truffle in each of its undecided neighbors.
+  | crowded(Int)
+  // To get as far ahead of `fewer` as it has to, `more` needs every undecided neighbor that they
+  // don't share. So those hold truffles, and the ones that only `fewer` has are empty.
+  | comparison(more: Int, fewer: Int)
+
+// The answer, and the way to it.
+pub data Key {
+  truffles: List<Bool>,
+  steps: List<Int>,       // the step that decides each cell, from 1, or 0 if the cell shows a count
+  reasons: List<Reason>,  // step 1's comes first
+}
+
+pub fn Key.comparison_count(self) -> Int { @reasons.count(reason => reason is :comparison(_, _)) }

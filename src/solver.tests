@@ -1,0 +1,31 @@
+import ./board { Touch }
+import ./fixtures { Spot, all_answers, clues_for, clues_of, grid, truffles_of }
+
+test "one count decides its neighbors" {
+  expect solve(grid(4, 1), clues_of("0.1.")) == Key {
+    truffles: truffles_of("...*"),
+    steps: [0, 1, 0, 2],
+    reasons: [:satisfied(0), :crowded(2)],
+  }
+}
+
+test "overlapping counts decide what neither does alone" {
+  key = solve(grid(3, 2), clues_of("121 ...")) else panic("it's solved")
+  expect key.truffles == truffles_of("... *.*")
+  expect key.steps == [0, 0, 0, 3, 2, 1]
+  expect key.reasons == [:comparison(more: 1, fewer: 0), :satisfied(2), :crowded(0)]
+}
+
+test "a count that lies inside an equal one empties the rest of it" {
+  key = solve(grid(3, 2), clues_of("111 ...")) else panic("it's solved")
+  expect key.truffles == truffles_of("... .*.")
+  expect key.reasons[0] == :comparison(more: 0, fewer: 1)
+}
+
+test "it doesn't guess" { expect solve(grid(2, 2), clues_of("11 ..")) is none }
+
+test "whatever it solves has just that answer" (spots: [Spot; 12], touch: Touch) {
+  board = grid(4, 3, touch)
+  clues = clues_for(board, spots)
+  if solve(board, clues) is some(key) { expect all_answers(board, clues) == [key.truffles] }
+}
