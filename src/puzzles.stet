@@ -1,5 +1,8 @@
 // What a puzzle is made of. Each list that's about cells has an item for every cell of the board.
 
+// The most cells that are left to the total. A reader can try every way to fill so few.
+pub const max_last_cells = 6
+
 // All that the sheet tells a reader, apart from the board.
 pub data Clues {
   counts: List<Int?>,  // none for a cell that the reader has to decide
@@ -15,6 +18,8 @@ pub type Reason =
   // To get as far ahead of `fewer` as it has to, `more` needs every undecided neighbor that they
   // don't share. So those hold truffles, and the ones that only `fewer` has are empty.
   | comparison(more: Int, fewer: Int)
+  // Of the ways to fill the last few cells that fit the counts, only one makes the total.
+  | total
 
 // The answer, and the way to it.
 pub data Key {
@@ -23,4 +28,16 @@ pub data Key {
   reasons: List<Reason>,  // step 1's comes first
 }
 
+pub fn Key.truffle_count(self) -> Int { @truffles.count(is_truffle => is_truffle) }
+
 pub fn Key.comparison_count(self) -> Int { @reasons.count(reason => reason is :comparison(_, _)) }
+
+// Returns the cells that a step decides.
+pub fn Key.cells_of(self, step: Int) -> List<Int> {
+  var cells = List<Int>()
+  for cell, decided_at in @steps {
+    if decided_at == step { cells.push(cell) }
+  }
+
+  cells
+}

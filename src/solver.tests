@@ -24,8 +24,32 @@ test "a count that lies inside an equal one empties the rest of it" {
 
 test "it doesn't guess" { expect solve(grid(2, 2), clues_of("11 ..")) is none }
 
+test "the total settles what the counts leave open" {
+  board = grid(5, 1)
+  expect solve(board, clues_of(".1.1.")) is none
+  expect solve(board, clues_of(".1.1.", total: 1))
+    == Key { truffles: truffles_of("..*.."), steps: [1, 0, 1, 0, 1], reasons: [:total] }
+  expect solve(board, clues_of(".1.1.", total: 2))?.truffles == truffles_of("*...*")
+}
+
+test "a total that leaves a choice doesn't help" {
+  expect solve(grid(3, 1), clues_of(".1.", total: 1)) is none
+}
+
+test "the total isn't used if the counts are enough" {
+  expect solve(grid(2, 1), clues_of("1.", total: 1))?.reasons == [:crowded(0)]
+}
+
+test "the total is only for the last few cells" {
+  expect solve(grid(6, 1), clues_of("......", total: 0)) is not none
+  expect solve(grid(7, 1), clues_of(".......", total: 0)) is none
+}
+
 test "whatever it solves has just that answer" (spots: [Spot; 12], touch: Touch) {
   board = grid(4, 3, touch)
-  clues = clues_for(board, spots)
-  if solve(board, clues) is some(key) { expect all_answers(board, clues) == [key.truffles] }
+  counts_alone = clues_for(board, spots)
+  clues = Clues { ..counts_alone, total: spots.count(spot => spot is :truffle) }
+  key = solve(board, clues) else return
+  expect all_answers(board, clues) == [key.truffles]
+  expect key.reasons.has(:total) == (all_answers(board, counts_alone).size > 1)
 }
