@@ -38,6 +38,12 @@ pub fn Board.new(take cells: List<Cell>, touch: Touch) -> Board {
 
 pub fn Board.size(self) -> Size { @cells.size }
 
+// Goes by the cells' corners, and not by `neighbors`, so that each can be checked against the
+// other.
+pub fn Board.are_neighbors(self, a: Int, b: Int) -> Bool {
+  0 <= a < @size() and 0 <= b < @size() and a != b and @touch.joins(@cells[a], @cells[b])
+}
+
 fn find_neighbors(cells: [Cell], touch: Touch, cell: Int) -> List<Int> {
   var found = List<Int>()
   for other in 0..cells.size {

@@ -1,0 +1,69 @@
+import ./board { Touch }
+import ./fixtures { Spot, clues_for, clues_of, grid, truffles_of }
+import ./solver { solve }
+
+// The key to the counts 1 2 1 above three blank cells.
+fn comparison_key() -> Key {
+  Key {
+    truffles: truffles_of("... *.*"),
+    steps: [0, 0, 0, 3, 2, 1],
+    reasons: [:comparison(more: 1, fewer: 0), :satisfied(2), :crowded(0)],
+  }
+}
+
+fn approve_comparison(key: Key, total: Int? = none) -> Puzzle {
+  approve(grid(3, 2), clues_of("121 ...", total), key)
+}
+
+// The key to ".1.1." with a total of 1.
+fn total_key() -> Key {
+  Key { truffles: truffles_of("..*.."), steps: [1, 0, 1, 0, 1], reasons: [:total] }
+}
+
+test "sound puzzles pass" {
+  expect approve_comparison(comparison_key()).key == comparison_key()
+  expect approve(grid(5, 1), clues_of(".1.1.", total: 1), total_key()).key == total_key()
+}
+
+test "a wrong count, or a truffle under a count, is refused" {
+  expect approve(grid(3, 2), clues_of("122 ..."), comparison_key()) fails :wrong_count
+  expect approve(grid(3, 2, :sides), clues_of("121 ..."), comparison_key()) fails :wrong_count
+
+  buried_count = Key { truffles: truffles_of("**"), steps: [0, 1], reasons: [:crowded(0)] }
+  expect approve(grid(2, 1), clues_of("1."), buried_count) fails :wrong_count
+}
+
+test "a key that skips a cell or a number is refused" {
+  steps: List<Int> =
+    each([0, 0, 0, 0, 2, 1], [0, 0, 0, 3, 3, 1], [0, 0, 0, 4, 2, 1], [1, 0, 0, 3, 2, 1])
+  expect approve_comparison(Key { ..comparison_key(), steps }) fails :misnumbered
+}
+
+test "a step that comes too early is refused" {
+  reasons: List<Reason> = [:satisfied(2), :comparison(more: 1, fewer: 0), :crowded(0)]
+  key = Key { ..comparison_key(), steps: [0, 0, 0, 3, 1, 2], reasons }
+  expect approve_comparison(key) fails :unjustified_step
+}
+
+test "a step with the wrong reason is refused" {
+  var key = comparison_key()
+  key.reasons[0] = each(Reason.comparison(more: 0, fewer: 1), :crowded(1), :crowded(4), :total)
+  expect approve_comparison(key) fails :unjustified_step
+}
+
+test "a total that's wrong, missing, not enough or not needed is refused" {
+  expect approve(grid(5, 1), clues_of(".1.1.", total: 2), total_key()) fails :wrong_total
+  expect approve(grid(5, 1), clues_of(".1.1."), total_key()) fails :unjustified_step
+
+  guess = Key { truffles: truffles_of("*.."), steps: [1, 0, 1], reasons: [:total] }
+  expect approve(grid(3, 1), clues_of(".1.", total: 1), guess) fails :unjustified_step
+  expect approve_comparison(comparison_key(), total: 2) fails :needless_total
+}
+
+test "it accepts every key that the solver finds" (spots: [Spot; 12], touch: Touch) {
+  board = grid(4, 3, touch)
+  counts_alone = clues_for(board, spots)
+  with_total = Clues { ..counts_alone, total: spots.count(spot => spot is :truffle) }
+  clues = if solve(board, counts_alone) is none { with_total } else { counts_alone }
+  if solve(board, clues) is some(key) { expect approve(board, clues, key).key == key }
+}
