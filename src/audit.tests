@@ -1,4 +1,3 @@
-import ./board { Touch }
 import ./fixtures { Spot, clues_for, clues_of, grid, truffles_of }
 import ./solver { solve }
 
@@ -27,7 +26,7 @@ test "sound puzzles pass" {
 
 test "a wrong count, or a truffle under a count, is refused" {
   expect approve(grid(3, 2), clues_of("122 ..."), comparison_key()) fails :wrong_count
-  expect approve(grid(3, 2, :sides), clues_of("121 ..."), comparison_key()) fails :wrong_count
+  expect approve(grid(3, 2), clues_of("010 ..."), comparison_key()) fails :wrong_count
 
   buried_count = Key { truffles: truffles_of("**"), steps: [0, 1], reasons: [:crowded(0)] }
   expect approve(grid(2, 1), clues_of("1."), buried_count) fails :wrong_count
@@ -60,8 +59,8 @@ test "a total that's wrong, missing, not enough or not needed is refused" {
   expect approve_comparison(comparison_key(), total: 2) fails :needless_total
 }
 
-test "it accepts every key that the solver finds" (spots: [Spot; 12], touch: Touch) {
-  board = grid(4, 3, touch)
+test "it accepts every key that the solver finds" (spots: [Spot; 12]) {
+  board = grid(4, 3)
   counts_alone = clues_for(board, spots)
   with_total = Clues { ..counts_alone, total: spots.count(spot => spot is :truffle) }
   clues = if solve(board, counts_alone) is none { with_total } else { counts_alone }

@@ -13,27 +13,15 @@ pub table Shape | corner_count: Int {
 // A convex cell, with its corners in order around it.
 pub data Cell { shape: Shape, corners: List<Point> } where corners.size == shape.corner_count
 
-// What two cells have to share to be neighbors. Cells always meet corner to corner, so two that
-// share two corners share the side between them.
-pub table Touch | shared_corners: Int {
-  corners       | 1
-  sides         | 2
-}
-
-pub fn Touch.joins(self, a: Cell, b: Cell) -> Bool {
-  a.corners.count(corner => b.corners.has(corner)) >= @shared_corners
-}
+// Cells always meet corner to corner, so two that touch anywhere have a corner in common.
+pub fn Cell.touches(self, other: Cell) -> Bool { @corners.any(corner => other.corners.has(corner)) }
 
 // Everywhere else, a cell is named by its position in `cells`.
-pub type Board {
-  pub readonly cells: List<Cell>,
-  pub readonly touch: Touch,
-  pub readonly neighbors: List<List<Int>>,
-}
+pub type Board { pub readonly cells: List<Cell>, pub readonly neighbors: List<List<Int>> }
 
-pub fn Board.new(take cells: List<Cell>, touch: Touch) -> Board {
-  neighbors = List.filled_by(cells.size, cell => find_neighbors(cells, touch, cell))
-  Board { cells, touch, neighbors }
+pub fn Board.new(take cells: List<Cell>) -> Board {
+  neighbors = List.filled_by(cells.size, cell => find_neighbors(cells, cell))
+  Board { cells, neighbors }
 }
 
 pub fn Board.size(self) -> Size { @cells.size }
@@ -41,13 +29,13 @@ pub fn Board.size(self) -> Size { @cells.size }
 // Goes by the cells' corners, and not by `neighbors`, so that each can be checked against the
 // other.
 pub fn Board.are_neighbors(self, a: Int, b: Int) -> Bool {
-  0 <= a < @size() and 0 <= b < @size() and a != b and @touch.joins(@cells[a], @cells[b])
+  0 <= a < @size() and 0 <= b < @size() and a != b and @cells[a].touches(@cells[b])
 }
 
-fn find_neighbors(cells: [Cell], touch: Touch, cell: Int) -> List<Int> {
+fn find_neighbors(cells: [Cell], cell: Int) -> List<Int> {
   var found = List<Int>()
   for other in 0..cells.size {
-    if other != cell and touch.joins(cells[cell], cells[other]) { found.push(other) }
+    if other != cell and cells[cell].touches(cells[other]) { found.push(other) }
   }
 
   found

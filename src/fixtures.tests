@@ -1,9 +1,9 @@
 // Small boards for tests that are worked out by hand.
-import ./board { Board, Cell, Point, Touch }
+import ./board { Board, Cell, Point }
 import ./puzzles { Clues }
 
 // A plain grid of squares, whose cells are in reading order.
-pub fn grid(columns: Int, rows: Int, touch: Touch = :corners) -> Board {
+pub fn grid(columns: Int, rows: Int) -> Board {
   var cells = List<Cell>()
   for y in 0..rows {
     for x in 0..columns {
@@ -12,7 +12,7 @@ pub fn grid(columns: Int, rows: Int, touch: Touch = :corners) -> Board {
     }
   }
 
-  Board(cells, touch)
+  Board(cells)
 }
 
 // Reads a picture such as "1. .2", with a digit for a count. Spaces only set the rows apart.

@@ -1,4 +1,3 @@
-import ./board { Touch }
 import ./fixtures { Spot, all_answers, clues_for, clues_of, grid, truffles_of }
 
 test "one count decides its neighbors" {
@@ -45,8 +44,8 @@ test "the total is only for the last few cells" {
   expect solve(grid(7, 1), clues_of(".......", total: 0)) is none
 }
 
-test "whatever it solves has just that answer" (spots: [Spot; 12], touch: Touch) {
-  board = grid(4, 3, touch)
+test "whatever it solves has just that answer" (spots: [Spot; 12]) {
+  board = grid(4, 3)
   counts_alone = clues_for(board, spots)
   clues = Clues { ..counts_alone, total: spots.count(spot => spot is :truffle) }
   key = solve(board, clues) else return

@@ -1,6 +1,6 @@
 // These tests judge a tiling by its lines, as a reader does, and not by its lists of corners.
 import random
-import ./board { Board, Touch }
+import ./board { Board }
 
 fn sides(cell: Cell) -> List<(Point, Point)> {
   count = cell.corners.size
@@ -49,8 +49,7 @@ fn expect_sound_tiling(cells: [Cell]) {
   expect Shape.all.all(shape => cells.any(cell => cell.shape == shape))
   expect euler_characteristic(cells) == 1
 
-  by_corners = Board(cells, Touch.corners)
-  by_sides = Board(cells, Touch.sides)
+  board = Board(cells)
   for at, cell in cells {
     expect_true_shape(cell)
     for other_at, other in cells {
@@ -59,10 +58,7 @@ fn expect_sound_tiling(cells: [Cell]) {
 
       meeting_points = other.corners.filter(corner => covers(cell, corner))
       expect meeting_points.all(point => cell.corners.has(point))
-      expect by_corners.neighbors[at].has(other_at) == not meeting_points.is_empty()
-
-      shares_side = sides(cell).any(((from, to)) => sides(other).has((to, from)))
-      expect by_sides.neighbors[at].has(other_at) == shares_side
+      expect board.neighbors[at].has(other_at) == not meeting_points.is_empty()
     }
   }
 }
