@@ -30,6 +30,8 @@ pub data Key {
 
 pub fn Key.truffle_count(self) -> Int { @truffles.count(is_truffle => is_truffle) }
 
+pub fn Key.uses_total(self) -> Bool { @reasons.last() == Reason.total }
+
 pub fn Key.comparison_count(self) -> Int { @reasons.count(reason => reason is :comparison(_, _)) }
 
 // Returns the cells that a step decides.

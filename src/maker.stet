@@ -1,0 +1,135 @@
+// Makes a puzzle. It buries truffles and numbers every empty cell, which is trivial to solve. Then
+// it tries many small changes, and keeps those that leave the puzzle solvable and no duller.
+import random { Rng }
+import ./audit { Puzzle }
+import ./board { Board }
+import ./puzzles { Clues, Key }
+import ./solver
+import ./tilings { Scale, Tiling }
+
+const truffle_percent = 30
+const changes_per_cell = 60
+const max_attempts = 1_000
+
+// What decides a puzzle's last cells.
+pub type Ending = total | counts
+
+// The same recipe always makes the same puzzle.
+pub data Recipe { tiling: Tiling, scale: Scale, ending: Ending, seed: u32 }
+
+pub type NoPuzzleFound {}
+
+pub fn make(recipe: Recipe) -> Puzzle {
+  var rng = random.new(recipe.seed)
+  board = Board(recipe.tiling.lay(recipe.scale, edit rng))
+  for _ in 0..max_attempts {
+    first = try_out(board, bury(board, edit rng), recipe.ending) else continue
+    draft = improve(board, first, recipe.ending, edit rng)
+    if is_worth_printing(board, draft, recipe.ending) {
+      return audit.approve(board, draft.clues, draft.key) catch flaw {
+        panic("the solver and the audit disagree: {flaw}")
+      }
+    }
+  }
+
+  fail NoPuzzleFound {}
+}
+
+type Spot = truffle | blank | numbered
+
+// A puzzle that can be solved, though it may be dull.
+type Draft { spots: List<Spot>, clues: Clues, key: Key }
+
+fn bury(board: Board, edit rng: Rng) -> List<Spot> {
+  truffle_count = board.size() * truffle_percent / 100
+  var spots = List.filled(truffle_count, Spot.truffle)
+  spots.grow_to(board.size(), :numbered)
+  rng.shuffle(edit spots)
+  spots
+}
+
+// Returns none if a reader would get stuck.
+fn try_out(board: Board, take spots: List<Spot>, ending: Ending) -> Draft? {
+  var clues = Clues { counts: List.filled(spots.size, none) }
+  for cell, spot in spots {
+    if spot is :numbered {
+      clues.counts[cell] = board.neighbors[cell].count(near => spots[near] is :truffle)
+    }
+  }
+
+  if ending is :total { clues.total = spots.count(spot => spot is :truffle) }
+  key = try solver.solve(board, clues)
+  if not key.uses_total() { clues.total = none }
+  Draft { spots, clues, key }
+}
+
+fn improve(board: Board, take first: Draft, ending: Ending, edit rng: Rng) -> Draft {
+  var best = first, best_score = score(board, best)
+  for _ in 0..changes_per_cell * board.size() {
+    spots = change(board, best.spots, edit rng) else continue
+    draft = try_out(board, spots, ending) else continue
+    draft_score = score(board, draft)
+
+    // Taking ties lets the search wander until it finds a way up.
+    if draft_score >= best_score {
+      best = draft
+      best_score = draft_score
+    }
+  }
+
+  best
+}
+
+// Hides a count, reveals one, or swaps what two neighbors hold. Returns none if nothing changed.
+fn change(board: Board, spots: [Spot], edit rng: Rng) -> List<Spot>? {
+  var changed = copy spots
+  cell = rng.below(spots.size)
+  if rng.below(3) == 0 {
+    changed[cell] = match spots[cell] {
+      :numbered => :blank
+      :blank => :numbered
+      :truffle => return none
+    }
+  } else {
+    near = try rng.choice(board.neighbors[cell])
+    if spots[near] == spots[cell] { return none }
+    changed.swap(cell, near)
+  }
+
+  changed
+}
+
+// The weights are a matter of taste. A good ending is rare, so nothing else may outweigh it.
+fn score(board: Board, draft: Draft) -> Int {
+  numbered_count = draft.spots.count(spot => spot is :numbered)
+  2 * draft.key.comparison_count()
+    - 3 * numbered_count
+    - 4 * giveaway_count(board, draft.clues)
+    + 1_000 * Int(ends_well_on_total(board, draft))
+}
+
+// A giveaway is a count that decides its neighbors before any work is done, such as a 0.
+fn giveaway_count(board: Board, clues: Clues) -> Int {
+  var giveaways = 0
+  for cell, count in clues.counts {
+    shown = count else continue
+    open = board.neighbors[cell].count(near => clues.counts[near] is none)
+    if shown == 0 or shown == open { giveaways += 1 }
+  }
+
+  giveaways
+}
+
+// It's too easy to need the total by leaving a cell out of every count's reach. In a good ending,
+// the reader has to weigh the total against the counts.
+fn ends_well_on_total(board: Board, draft: Draft) -> Bool {
+  draft.key.uses_total()
+    and draft.key.cells_of(draft.key.reasons.size)
+      .all(cell => board.neighbors[cell].any(near => draft.spots[near] is :numbered))
+}
+
+fn is_worth_printing(board: Board, draft: Draft, ending: Ending) -> Bool {
+  giveaway_count(board, draft.clues) == 0
+    and 3 * draft.key.comparison_count() >= draft.key.reasons.size
+    and (ending is :counts or ends_well_on_total(board, draft))
+}

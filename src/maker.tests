@@ -1,0 +1,47 @@
+// The audit has checked each of these puzzles. These tests are about whether they're any good.
+import ./puzzles { Reason }
+
+fn expect_good_puzzle(recipe: Recipe) {
+  puzzle = make(recipe)
+  reasons = puzzle.key.reasons
+  expect reasons[0] is :comparison(_, _)
+  expect 3 * reasons.count(reason => reason is :comparison(_, _)) >= reasons.size
+  expect not puzzle.clues.counts.has(0)
+
+  if recipe.ending is :counts {
+    expect puzzle.clues.total is none and not reasons.has(:total)
+    return
+  }
+
+  expect puzzle.clues.total == puzzle.key.truffle_count()
+  expect reasons.find(Reason.total) == reasons.size - 1
+  expect solver.solve(puzzle.board, Clues { ..puzzle.clues, total: none }) is none
+  for cell in puzzle.key.cells_of(reasons.size) {
+    expect puzzle.board.neighbors[cell].any(near => puzzle.clues.counts[near] is not none)
+  }
+}
+
+test "a puzzle opens with a comparison, keeps needing them, and ends as it was asked to" {
+  expect_good_puzzle(Recipe {
+    tiling: each(Tiling.all),
+    scale: :small,
+    ending: each(Ending.all),
+    seed: each(0, 1, 2, 4_294_967_295),
+  })
+}
+
+test "larger boards make good puzzles too" {
+  set_time_limit(120s)
+  expect_good_puzzle(Recipe {
+    tiling: each(Tiling.all),
+    scale: each(Scale.medium, Scale.large),
+    ending: :total,
+    seed: 1,
+  })
+}
+
+test "a seed repeats its puzzle, and another seed doesn't" {
+  recipe = Recipe { tiling: :rosette, scale: :small, ending: :total, seed: 1 }
+  expect make(recipe).clues == make(recipe).clues
+  expect make(recipe).clues != make(Recipe { ..recipe, seed: 2 }).clues
+}
