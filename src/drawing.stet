@@ -1,5 +1,6 @@
 // The SVG that the sheet and the key have in common. A unit is a quarter of a millimeter.
 import markup
+import math { tau }
 import ./board { Board, Cell, Point, Shape }
 import ./puzzles { Clues }
 
@@ -11,7 +12,8 @@ pub const content_width = page_width - 2.0 * margin
 
 pub const ink = "#33261c"
 pub const faint_ink = "#6f6255"
-const numbered_fill = "#cfdfb4"
+pub const numbered_fill = "#cfdfb4"
+const truffle_fill = "#4a3020"
 
 // These are pale enough to write on in pencil.
 table blank_fill(shape: Shape) -> Str {
@@ -22,6 +24,16 @@ table blank_fill(shape: Shape) -> Str {
 
 pub data Position { x: F64, y: F64 }
 pub data Area { left: F64, top: F64, width: F64, height: F64 }
+
+// Whether all of the room's circle is in the area.
+pub fn Area.holds(self, room: Room) -> Bool {
+  @left + room.radius <= room.middle.x <= @left + @width - room.radius
+    and @top + room.radius <= room.middle.y <= @top + @height - room.radius
+}
+
+pub fn Area.inset(self, by: F64) -> Area {
+  Area { left: @left + by, top: @top + by, width: @width - 2.0 * by, height: @height - 2.0 * by }
+}
 
 // Writes a length as briefly as a printer can tell apart.
 pub fn number(length: F64) -> Text { length.to_fixed(1).trim_suffix(".0") }
@@ -118,18 +130,21 @@ fn distance(a: Position, b: Position) -> F64 { (a.x - b.x).hypot(a.y - b.y) }
 // Labels grow with their cells, but slowly, so that an octagon's doesn't shout.
 pub fn Room.font_size(self) -> F64 { min(1.6 * @radius, 15.0 + 0.35 * @radius) }
 
-pub fn View.outline(self, cell: Cell, fill: Str) -> Html {
+fn View.points(self, cell: Cell) -> Text {
   corners = cell.corners.map(corner => @position(corner))
-  points = corners.map(corner => "{number(corner.x)},{number(corner.y)}").join(" ")
-  """
-    <polygon points="{points}" fill="{fill}" stroke="{ink}" stroke-width="1.3"/>
+  corners.map(corner => "{number(corner.x)},{number(corner.y)}").join(" ")
+}
 
-    """
+pub fn View.outline(self, cell: Cell, fill: Str, stroke: Str = ink) -> Html {
+  "<polygon points=\"{@points(cell)}\" fill=\"{fill}\" stroke=\"{stroke}\" stroke-width=\"1.3\"/>\n"
 }
 
 // Draws every cell with nothing in it, and tints those that will show a count.
 pub fn View.empty_board(self, board: Board, clues: Clues) -> Html {
-  var svg: Html = ""
+  // The cells cover this but for a heavy rim, which keeps a notch in the edge from passing for a
+  // cell.
+  rim = board.cells.map(cell => "M{@points(cell)}Z").join("")
+  var svg: Html = "<path d=\"{rim}\" stroke=\"{ink}\" stroke-width=\"7\"/>\n"
   for at, cell in board.cells {
     svg.add(
       @outline(cell, if clues.counts[at] is none { blank_fill(cell.shape) } else { numbered_fill })
@@ -137,4 +152,22 @@ pub fn View.empty_board(self, board: Board, clues: Clues) -> Html {
   }
 
   svg
+}
+
+// A lumpy ball that's dark enough to carry a white label.
+pub fn truffle(room: Room) -> Html {
+  lumps = [1.0, 0.9, 1.0, 0.95, 0.88, 1.0, 0.93, 0.98, 0.9]
+  radius = min(0.9 * room.radius, 0.7 * room.font_size())
+  var path = ""
+  for at in 0..=lumps.size {
+    angle = tau * F64(at) / F64(lumps.size)
+    reach = radius * lumps[at % lumps.size]
+    arc = number(0.5 * radius)
+    path.add(if at == 0 { "M" } else { "A{arc} {arc} 0 0 1 " })
+    path.add(
+      "{number(room.middle.x + reach * angle.cos())} {number(room.middle.y + reach * angle.sin())}"
+    )
+  }
+
+  "<path class=\"truffle\" d=\"{path}Z\" fill=\"{truffle_fill}\"/>\n"
 }

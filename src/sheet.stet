@@ -2,6 +2,7 @@
 import markup
 import ./board { Board }
 import ./drawing { Area, Position, View, centered_text, content_width, label, margin, page_width }
+import ./legend
 import ./puzzles { Clues }
 
 const rules: List<Text> = [
@@ -10,7 +11,8 @@ const rules: List<Text> = [
 ]
 
 pub fn draw(board: Board, clues: Clues, caption: Str) -> Text {
-  body = Html.join([instructions(clues.total), puzzle_board(board, clues)])
+  body =
+    Html.join([instructions(clues.total), puzzle_board(board, clues), legend.draw(board, 918.0)])
   drawing.page("Count the Buried Truffles", caption, body)
 }
 
@@ -33,7 +35,7 @@ fn puzzle_board(board: Board, clues: Clues) -> Html {
     left: margin,
     top: 200.0,
     width: content_width,
-    height: 690.0,
+    height: 684.0,
   })
 
   var svg = view.empty_board(board, clues)
