@@ -10,6 +10,7 @@ pub const page_height = 1188.0
 pub const margin = 60.0
 pub const content_width = page_width - 2.0 * margin
 
+pub const label_font = "Helvetica, Arial, sans-serif"
 pub const ink = "#33261c"
 pub const faint_ink = "#6f6255"
 pub const numbered_fill = "#cfdfb4"
@@ -64,7 +65,7 @@ pub fn centered_text(baseline: Position, size: F64, words: Str, color: Str = ink
 pub fn label(middle: Position, size: F64, words: Str, color: Str = ink) -> Html {
   baseline = middle.y + 0.35 * size
   """
-    <text x="{number(middle.x)}" y="{number(baseline)}" font-size="{number(size)}" font-family="Helvetica, Arial, sans-serif" font-weight="bold" text-anchor="middle" fill="{color}">{words}</text>
+    <text x="{number(middle.x)}" y="{number(baseline)}" font-size="{number(size)}" font-family="{label_font}" font-weight="bold" text-anchor="middle" fill="{color}">{words}</text>
 
     """
 }

@@ -1,6 +1,8 @@
 // The truffles command, which makes one puzzle and prints or saves it.
 import cli
 import io
+import ./audit { Puzzle }
+import ./key_page
 import ./maker { Ending, Recipe }
 import ./sheet
 import ./tilings { Scale, Tiling }
@@ -8,6 +10,7 @@ import ./tilings { Scale, Tiling }
 // Makes a puzzle in which numbers count the truffles in neighboring cells, as an SVG page.
 data Options {
   out: cli.File?,           // save the sheet here, and don't print it
+  key: cli.File?,           // also save the key, which has the answer and the way to it
   seed: u32?,               // which puzzle to make (a random one if it's left out)
   tiling: Tiling?,          // the board's pattern (the seed chooses if it's left out)
   size: Scale = :medium,    // the board's size
@@ -15,7 +18,11 @@ data Options {
 }
 
 Options is cli.Cli {
-  out as "-o --out FILE", tiling as "--tiling", size as "--size", ending as "--ending"
+  out as "-o --out FILE",
+  key as "-k --key FILE",
+  tiling as "--tiling",
+  size as "--size",
+  ending as "--ending"
 }
 
 fn Options.recipe(self) -> Recipe {
@@ -30,6 +37,17 @@ fn command_for(recipe: Recipe) -> Text {
     + " --ending {recipe.ending.name}"
 }
 
+type SameFile {}
+
+fn save(puzzle: Puzzle, caption: Str, sheet_file: Path?, key_file: Path?) {
+  io.save_or_print(sheet_file, add => add(sheet.draw(puzzle.board, puzzle.clues, caption)))
+  key_path = key_file else return
+
+  // Two names can only be compared once the file exists.
+  if sheet_file is some(sheet_path) and io.is_same_file(sheet_path, key_path) { fail SameFile {} }
+  io.save_or_print(key_path, add => add(key_page.draw(puzzle, caption)))
+}
+
 fn main() -> u8 {
   options = cli.read<Options>("truffles") catch e { return cli.report(e) }
   recipe = options.recipe()
@@ -37,9 +55,12 @@ fn main() -> u8 {
     return io.report(1, "truffles: seed {recipe.seed} gave no good puzzle, so try another")
   }
 
-  sheet_svg = sheet.draw(puzzle.board, puzzle.clues, command_for(recipe))
-  io.save_or_print(options.out?.path(), add => add(sheet_svg)) catch e {
-    return io.report(1, "truffles: {e}")
+  save(puzzle, command_for(recipe), options.out?.path(), options.key?.path()) catch e {
+    return match e {
+      SameFile(_) =>
+        io.report(2, "truffles: --out and --key are one file, so only the sheet was saved")
+      io.Error(reason) => io.report(1, "truffles: {reason}")
+    }
   }
 
   0

@@ -1,5 +1,6 @@
 // These tests run the real main on a simulated machine.
 import server/scenarios { CommandResult, read_file, run_command }
+import ./pictures { read_cells }
 
 fn with_tool(scene: fn()) { scenarios.run(main, autostart: false, scene) }
 
@@ -40,6 +41,33 @@ test "a sheet that can't be saved is reported" with scenarios {
     expect run_command("--size small -o missing/sheet.svg") == CommandResult {
       exit_code: 1,
       stderr: "truffles: \"missing/sheet.svg\": no such file or folder\n",
+    }
+  })
+}
+
+test "the key never replaces the sheet" with scenarios {
+  with_tool(() => {
+    expect run_command("--size small -o page.svg --key ./page.svg").exit_code == 2
+    expect read_file("page.svg") is some(page) and page.contains("Count the Buried Truffles")
+  })
+}
+
+test "the printed counts and total are true of the truffles that the key shows" with scenarios {
+  recipe = "--size small --seed {each(5, 6)} --tiling {each(Tiling.all).name}"
+  with_tool(() => {
+    sheet_svg = run_command("{recipe} --key key.svg").stdout
+    key_svg = read_file("key.svg") else panic("the key is saved")
+    (printed, solved) = (read_cells(sheet_svg, "board"), read_cells(key_svg, "board"))
+    expect printed.size == solved.size and not printed.any(cell => cell.has_truffle)
+    expect sheet_svg.contains(">{solved.count(cell => cell.has_truffle)} truffles are buried")
+
+    for at, cell in printed {
+      if cell.labels.is_empty() { continue }
+      around = List
+        .filled_by(printed.size, near => near)
+        .count(near => printed[near].touches(cell) and solved[near].has_truffle)
+      expect cell.labels == ["{around}"] and solved[at].labels == cell.labels
+      expect not solved[at].has_truffle
     }
   })
 }

@@ -3,7 +3,8 @@
 set -eu
 
 for tiling in rosette quilt meadow; do
-  "$PROGRAM" --seed 1 --size large --tiling "$tiling" -o total.svg
+  "$PROGRAM" --seed 1 --size large --tiling "$tiling" -o total.svg --key key.svg
+  grep -q 'The total leaves' key.svg
   grep -q 'truffles are buried in all' total.svg
 
   "$PROGRAM" --seed 1 --size large --tiling "$tiling" --ending counts > counts.svg

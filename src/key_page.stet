@@ -1,0 +1,130 @@
+// The page with the answer. It numbers the cells in the order they can be decided, and says why.
+import markup
+import ./audit { Puzzle }
+import ./drawing {
+  Area, Position, Room, View, centered_text, content_width, faint_ink, ink, label, margin, number,
+  page_height, page_width,
+}
+import ./puzzles { Clues }
+
+const columns = 3
+const row_height = 15.0
+const board_top = 166.0
+const step_color = "#a8431c"
+
+const alphabet = "ABCDEFGHJKLMNPQRSTUVWXYZ"  // Beside a count, I and O would look like digits.
+
+const guide: List<Text> = [
+  "The cells are numbered in the order they can be decided, and the dark ones hold truffles.",
+  "The counts are green, and have letters. What a count needs is the truffles that it still lacks.",
+  "Comparing two counts decides the open cells that touch just one of them.",
+]
+
+pub fn draw(puzzle: Puzzle, caption: Str) -> Text {
+  // The board gets whatever room the list leaves.
+  rows = puzzle.key.reasons.size.ceil_div(columns)
+  list_top = page_height - margin - row_height * F64(rows)
+  area = Area {
+    left: margin,
+    top: board_top,
+    width: content_width,
+    height: list_top - 30.0 - board_top,
+  }
+
+  var body: Html = ""
+  for row, line in guide {
+    body.add(
+      centered_text(
+        Position { x: page_width / 2.0, y: 114.0 + 17.0 * F64(row) },
+        13.0,
+        line,
+        faint_ink,
+      )
+    )
+  }
+
+  body.add(solved_board(puzzle, area))
+  body.add(step_list(puzzle, list_top, rows))
+  drawing.page("Key to the Buried Truffles", caption, body)
+}
+
+fn solved_board(puzzle: Puzzle, area: Area) -> Html {
+  view = View.fitting(puzzle.board.cells, area)
+  var svg = view.empty_board(puzzle.board, puzzle.clues)
+  for at, cell in puzzle.board.cells {
+    room = view.room(cell)
+    (step, size) = ("{puzzle.key.steps[at]}", 0.72 * room.font_size())
+    if puzzle.clues.counts[at] is some(count) {
+      svg.add(lettered_count(room, count, name_of(puzzle.clues, at)))
+    } else if puzzle.key.truffles[at] {
+      svg.add(drawing.truffle(room))
+      svg.add(label(room.middle, size, step, "#ffffff"))
+    } else {
+      svg.add(label(room.middle, size, step, step_color))
+    }
+  }
+
+  "<g id=\"board\">\n{svg}</g>\n"
+}
+
+fn lettered_count(room: Room, count: Int, name: Str) -> Html {
+  size = min(0.8 * room.font_size(), 3.2 * room.radius / F64(1 + name.size))
+  (x, y) = (number(room.middle.x), number(room.middle.y + 0.35 * size))
+  """
+    <text x="{x}" y="{y}" font-size="{number(size)}" font-family="{drawing.label_font}" font-weight="bold" text-anchor="middle" fill="{ink}">{count}<tspan font-size="{number(0.68 * size)}" font-weight="normal">{name}</tspan></text>
+
+    """
+}
+
+// The counts are named A to Z, and then AA, AB and so on, in reading order.
+fn name_of(clues: Clues, cell: Int) -> Text {
+  letters(clues.counts[..cell].count(count => count is not none))
+}
+
+fn letters(index: Int) -> Text {
+  last = Char(alphabet[index % alphabet.size])
+  if index < alphabet.size { "{last}" } else { "{letters(index / alphabet.size - 1)}{last}" }
+}
+
+fn step_list(puzzle: Puzzle, top: F64, rows: Int) -> Html {
+  var svg: Html = ""
+  for at in 0..puzzle.key.reasons.size {
+    left = margin + content_width / F64(columns) * F64(at / rows)
+    y = number(top + row_height * F64(at % rows))
+    svg.add("""
+      <text x="{number(left + 20.0)}" y="{y}" text-anchor="end" font-weight="bold" fill="{step_color}">{at + 1}</text>
+      <text x="{number(left + 27.0)}" y="{y}">{explain(puzzle, at + 1)}</text>
+
+      """)
+  }
+
+  "<g id=\"steps\" font-size=\"11.5\" fill=\"{ink}\">\n{svg}</g>\n"
+}
+
+fn explain(puzzle: Puzzle, step: Int) -> Text {
+  Puzzle { clues, key, .. } = puzzle
+  match key.reasons[step - 1] {
+    :satisfied(cell) => "{name_of(clues, cell)} has all its truffles."
+    :crowded(cell) => "{name_of(clues, cell)} needs all its open cells."
+    :comparison(more, fewer) => {
+      lead = still_needed(puzzle, more, step) - still_needed(puzzle, fewer, step)
+      (first, second) = (name_of(clues, more), name_of(clues, fewer))
+      if lead == 0 {
+        "{second} needs no more than {first}."
+      } else {
+        "{first} needs {lead} more than {second}."
+      }
+    }
+    :total => {
+      cells = key.cells_of(step)
+      "The total leaves {cells.count(cell => key.truffles[cell])} for these {cells.size} cells."
+    }
+  }
+}
+
+// The truffles around a count that haven't been found before this step.
+fn still_needed(puzzle: Puzzle, cell: Int, step: Int) -> Int {
+  puzzle.board.neighbors[cell].count(
+    near => puzzle.key.truffles[near] and puzzle.key.steps[near] >= step
+  )
+}

@@ -1,0 +1,35 @@
+import ./fixtures { clues_of, grid }
+import ./maker { Recipe }
+import ./pictures { read_cells }
+import ./solver
+
+fn explanations(columns: Int, rows: Int, clues: Clues) -> List<Text> {
+  board = grid(columns, rows)
+  key = solver.solve(board, clues) else panic("it's solved")
+  puzzle = audit.approve(board, clues, key)
+  List.filled_by(key.reasons.size, at => explain(puzzle, at + 1))
+}
+
+test "each kind of step is put in words" {
+  expect explanations(3, 2, clues_of("121 ..."))
+    == ["B needs 1 more than A.", "C has all its truffles.", "A needs all its open cells."]
+  expect explanations(3, 2, clues_of("111 ..."))[0] == "B needs no more than A."
+  expect explanations(5, 1, clues_of(".1.1.", total: 2))
+    == ["The total leaves 2 for these 3 cells."]
+}
+
+test "the counts' names skip I and O, and go on after Z" {
+  expect [0, 7, 8, 23, 24, 25, 47, 48].map(letters) == ["A", "H", "J", "Z", "AA", "AB", "AZ", "BA"]
+}
+
+test "each cell shows its step, and each step is listed" {
+  puzzle = maker.make(Recipe { tiling: :quilt, scale: :small, ending: :total, seed: 1 })
+  svg = draw(puzzle, "")
+  cells = read_cells(svg, "board")
+  expect cells.map(cell => cell.has_truffle) == puzzle.key.truffles
+  for at, cell in cells {
+    expect cell.labels == ["{puzzle.clues.counts[at] else puzzle.key.steps[at]}"]
+  }
+
+  for step in 1..=puzzle.key.reasons.size { expect svg.contains(">{explain(puzzle, step)}<") }
+}
