@@ -1,9 +1,18 @@
 // The last check of a puzzle before it's printed. It shares no reasoning with the solver.
 import ./board { Board }
 import ./puzzles { Clues, Key, Reason, max_last_cells }
+import ./rules { is_answer, obeys_count, obeys_counts, obeys_total, truffles_around }
 
 // A puzzle that has passed the audit, which is the only way to make one.
 pub type Puzzle { pub readonly board: Board, pub readonly clues: Clues, pub readonly key: Key }
+  // Every count is exact, no numbered cell holds a truffle, and any total is right.
+  claim is_answer(@board, @clues, @key.truffles)
+  // The total is given only if the counts alone would allow another answer.
+  claim if @clues.total is not none { is_ambiguous_without_total(@board, @clues, @key) }
+
+spec fn is_ambiguous_without_total(board: Board, clues: Clues, key: Key) -> Bool {
+  any other: List<Bool> { other != key.truffles and obeys_counts(board, clues, other) }
+}
 
 pub type Flaw = misnumbered | wrong_count | wrong_total | unjustified_step | needless_total
 
@@ -42,8 +51,12 @@ fn is_numbered_in_order(board: Board, clues: Clues, key: Key) -> Bool {
 }
 
 fn count_around(board: Board, truffles: [Bool], cell: Int) -> Int {
+  claim result == truffles_around(board, truffles, cell, truffles.size)
+
   var count = 0
   for near in 0..truffles.size {
+    invariant count == truffles_around(board, truffles, cell, near)
+
     if truffles[near] and board.are_neighbors(cell, near) { count += 1 }
   }
 
@@ -51,7 +64,12 @@ fn count_around(board: Board, truffles: [Bool], cell: Int) -> Int {
 }
 
 fn has_right_counts(board: Board, clues: Clues, truffles: [Bool]) -> Bool {
+  claim result == obeys_counts(board, clues, truffles)
+
+  if truffles.size != board.size() { return false }
   for cell, count in clues.counts {
+    invariant every earlier in 0..cell { obeys_count(board, clues, truffles, earlier) }
+
     if count is some(shown) and (truffles[cell] or count_around(board, truffles, cell) != shown) {
       return false
     }
@@ -61,6 +79,8 @@ fn has_right_counts(board: Board, clues: Clues, truffles: [Bool]) -> Bool {
 }
 
 fn has_right_total(clues: Clues, truffles: [Bool]) -> Bool {
+  claim result == obeys_total(clues, truffles)
+
   total = clues.total else return true
   truffles.count(is_truffle => is_truffle) == total
 }
@@ -104,14 +124,16 @@ fn is_counted_by(board: Board, numbered: Int?, cell: Int) -> Bool {
 fn is_settled_by_total(board: Board, clues: Clues, key: Key) -> Bool {
   layouts = endings(key) else return false
   for layout in layouts {
-    is_answer = has_right_total(clues, layout) and has_right_counts(board, clues, layout)
-    if is_answer and layout != key.truffles { return false }
+    fits = has_right_total(clues, layout) and has_right_counts(board, clues, layout)
+    if fits and layout != key.truffles { return false }
   }
 
   clues.total is not none
 }
 
 fn has_other_answer_without_total(board: Board, clues: Clues, key: Key) -> Bool {
+  claim if result { is_ambiguous_without_total(board, clues, key) }
+
   layouts = endings(key) else return false
   for layout in layouts {
     if layout != key.truffles and has_right_counts(board, clues, layout) { return true }
