@@ -1,14 +1,30 @@
 // The last check of a puzzle before it's printed. It shares no reasoning with the solver.
 import ./board { Board }
 import ./puzzles { Clues, Key, Reason, max_last_cells }
-import ./rules { is_answer, obeys_count, obeys_counts, obeys_total, truffles_around }
+import ./rules {
+  agrees_before, needs_no_guess, numbers_every_cell, is_answer, obeys_count, obeys_counts,
+  obeys_total, truffles_around,
+}
 
 // A puzzle that has passed the audit, which is the only way to make one.
 pub type Puzzle { pub readonly board: Board, pub readonly clues: Clues, pub readonly key: Key }
   // Every count is exact, no numbered cell holds a truffle, and any total is right.
   claim is_answer(@board, @clues, @key.truffles)
+  // There's no other answer.
+  claim has_one_answer(@board, @clues, @key)
+  // The key decides every cell, and each step follows from its own reason and the steps before it.
+  claim numbers_every_cell(@board, @clues, @key)
+  claim every step in 1..@key.reasons.size + 1 { needs_no_guess(@board, @clues, @key, step) }
+  // Only the last step may use the total.
+  claim every at in 0..@key.reasons.size - 1 { @key.reasons[at] is not :total }
   // The total is given only if the counts alone would allow another answer.
   claim if @clues.total is not none { is_ambiguous_without_total(@board, @clues, @key) }
+
+spec fn has_one_answer(board: Board, clues: Clues, key: Key) -> Bool {
+  every layout: List<Bool> {
+    if is_answer(board, clues, layout) { layout == key.truffles }
+  }
+}
 
 spec fn is_ambiguous_without_total(board: Board, clues: Clues, key: Key) -> Bool {
   any other: List<Bool> { other != key.truffles and obeys_counts(board, clues, other) }
@@ -17,10 +33,20 @@ spec fn is_ambiguous_without_total(board: Board, clues: Clues, key: Key) -> Bool
 pub type Flaw = misnumbered | wrong_count | wrong_total | unjustified_step | needless_total
 
 pub fn approve(take board: Board, take clues: Clues, take key: Key) -> Puzzle {
+  // It passes the puzzle on as it was given.
+  claim if succeeds {
+    result.board.cells == old board.cells and result.clues == old clues and result.key == old key
+  }
+
   if not is_numbered_in_order(board, clues, key) { fail Flaw.misnumbered }
   if not has_right_counts(board, clues, key.truffles) { fail Flaw.wrong_count }
   if not has_right_total(clues, key.truffles) { fail Flaw.wrong_total }
   for step in 1..key.reasons.size + 1 {
+    invariant every done in 1..step { needs_no_guess(board, clues, key, done) }
+    invariant every at in 0..step - 1 {
+      key.reasons[at] is not :total or at == key.reasons.size - 1
+    }
+
     if not is_justified(board, clues, key, step) { fail Flaw.unjustified_step }
   }
 
@@ -28,11 +54,29 @@ pub fn approve(take board: Board, take clues: Clues, take key: Key) -> Puzzle {
     fail Flaw.needless_total
   }
 
+  prove every layout: List<Bool> {
+    if is_answer(board, clues, layout) { layout == key.truffles }
+  } by {
+    answers_follow_key(board, clues, key, layout, key.reasons.size)
+  }
+
   Puzzle { board, clues, key }
+}
+
+// Any answer agrees with the key on the numbered cells, and then on each step's cells in turn.
+proof fn answers_follow_key(board: Board, clues: Clues, key: Key, layout: [Bool], last: Int) {
+  require numbers_every_cell(board, clues, key), is_answer(board, clues, key.truffles)
+  require 0 <= last <= key.reasons.size
+  require every step in 1..last + 1 { needs_no_guess(board, clues, key, step) }
+  claim if is_answer(board, clues, layout) { agrees_before(key, layout, last + 1) }
+
+  if last > 0 { answers_follow_key(board, clues, key, layout, last - 1) }
 }
 
 // Each cell has either a count or a step, and each step has a cell.
 fn is_numbered_in_order(board: Board, clues: Clues, key: Key) -> Bool {
+  claim if result { numbers_every_cell(board, clues, key) }
+
   size = board.size()
   if clues.counts.size != size or key.truffles.size != size or key.steps.size != size {
     return false
@@ -86,6 +130,11 @@ fn has_right_total(clues: Clues, truffles: [Bool]) -> Bool {
 }
 
 fn is_justified(board: Board, clues: Clues, key: Key, step: Int) -> Bool {
+  proved require numbers_every_cell(board, clues, key) and is_answer(board, clues, key.truffles)
+  proved require 1 <= step <= key.reasons.size
+  claim if result { needs_no_guess(board, clues, key, step) }
+  claim if result and key.reasons[step - 1] is :total { step == key.reasons.size }
+
   match key.reasons[step - 1] {
     :satisfied(cell) => is_numbered(clues, cell) and is_forced(board, key, step, none, cell)
     :crowded(cell) => is_numbered(clues, cell) and is_forced(board, key, step, cell, none)
@@ -104,7 +153,20 @@ fn is_numbered(clues: Clues, cell: Int) -> Bool {
 // allow, and this step's cells all bear on that lead. Changing any of them would then shrink it,
 // and no other change could make that up. A step that uses one count leaves the other out.
 fn is_forced(board: Board, key: Key, step: Int, more: Int?, fewer: Int?) -> Bool {
+  proved require key.steps.size == board.cells.size and key.truffles.size == board.cells.size
+  claim if result {
+    every layout: List<Bool> {
+      if agrees_before(key, layout, step)
+          and lead(board, layout, more, fewer, layout.size)
+            == lead(board, key.truffles, more, fewer, layout.size) {
+        agrees_before(key, layout, step + 1)
+      }
+    }
+  }
+
   for cell in 0..board.size() {
+    invariant every earlier in 0..cell { is_at_extreme(board, key, step, more, fewer, earlier) }
+
     if key.steps[cell] < step { continue }
     (adds, subtracts) = (is_counted_by(board, more, cell), is_counted_by(board, fewer, cell))
     if adds == subtracts {
@@ -114,7 +176,71 @@ fn is_forced(board: Board, key: Key, step: Int, more: Int?, fewer: Int?) -> Bool
     }
   }
 
+  prove every layout: List<Bool> {
+    if agrees_before(key, layout, step)
+        and lead(board, layout, more, fewer, layout.size)
+          == lead(board, key.truffles, more, fewer, layout.size) {
+      agrees_before(key, layout, step + 1)
+    }
+  } by {
+    key_has_greatest_lead(board, key, step, more, fewer, layout, board.cells.size)
+  }
+
   true
+}
+
+// How far the count of `more` is ahead of that of `fewer`, among the first `limit` cells.
+spec fn lead(board: Board, layout: [Bool], more: Int?, fewer: Int?, limit: Int) -> Int {
+  (if more is some(cell) { truffles_around(board, layout, cell, limit) } else { 0 })
+    - (if fewer is some(cell) { truffles_around(board, layout, cell, limit) } else { 0 })
+}
+
+// What `is_forced` tests of one cell.
+spec fn is_at_extreme(
+  board: Board,
+  key: Key,
+  step: Int,
+  more: Int?,
+  fewer: Int?,
+  cell: Int,
+) -> Bool {
+  (adds, subtracts) = (is_counted_by(board, more, cell), is_counted_by(board, fewer, cell))
+  if cell < 0 or cell >= key.steps.size or key.steps[cell] < step { return true }
+  if adds == subtracts {
+    key.steps[cell] != step
+  } else {
+    rules.has_truffle(key.truffles, cell) == adds
+  }
+}
+
+// No layout that agrees with the earlier steps has a greater lead than the key's, and one that
+// matches it agrees with this step too.
+proof fn key_has_greatest_lead(
+  board: Board,
+  key: Key,
+  step: Int,
+  more: Int?,
+  fewer: Int?,
+  layout: [Bool],
+  limit: Int,
+) {
+  require 0 <= limit <= key.steps.size
+  require every cell in 0..limit { is_at_extreme(board, key, step, more, fewer, cell) }
+
+  spec shortfall =
+    lead(board, key.truffles, more, fewer, limit) - lead(board, layout, more, fewer, limit)
+  claim if agrees_before(key, layout, step) { shortfall >= 0 }
+  claim if agrees_before(key, layout, step) and shortfall == 0 {
+    every cell in 0..limit {
+      if key.steps[cell] == step {
+        rules.has_truffle(layout, cell) == rules.has_truffle(key.truffles, cell)
+      }
+    }
+  }
+
+  if limit > 0 {
+    key_has_greatest_lead(board, key, step, more, fewer, layout, limit - 1)
+  }
 }
 
 fn is_counted_by(board: Board, numbered: Int?, cell: Int) -> Bool {
@@ -122,8 +248,21 @@ fn is_counted_by(board: Board, numbered: Int?, cell: Int) -> Bool {
 }
 
 fn is_settled_by_total(board: Board, clues: Clues, key: Key) -> Bool {
+  proved require numbers_every_cell(board, clues, key)
+  claim if result {
+    every layout: List<Bool> {
+      if agrees_before(key, layout, key.reasons.size) and is_answer(board, clues, layout) {
+        layout == key.truffles
+      }
+    }
+  }
+
   layouts = endings(key) else return false
-  for layout in layouts {
+  for at, layout in layouts {
+    invariant every tried in layouts[..at] {
+      if is_answer(board, clues, tried) { tried == key.truffles }
+    }
+
     fits = has_right_total(clues, layout) and has_right_counts(board, clues, layout)
     if fits and layout != key.truffles { return false }
   }
@@ -132,6 +271,7 @@ fn is_settled_by_total(board: Board, clues: Clues, key: Key) -> Bool {
 }
 
 fn has_other_answer_without_total(board: Board, clues: Clues, key: Key) -> Bool {
+  proved require numbers_every_cell(board, clues, key)
   claim if result { is_ambiguous_without_total(board, clues, key) }
 
   layouts = endings(key) else return false
@@ -145,12 +285,29 @@ fn has_other_answer_without_total(board: Board, clues: Clues, key: Key) -> Bool 
 // Returns the key's answer with its last step's cells filled in every possible way, or none if
 // there are too many of them.
 fn endings(key: Key) -> List<List<Bool>>? {
+  proved require key.steps.size == key.truffles.size
+    and every step in key.steps { step <= key.reasons.size }
+  claim if result is some(layouts) {
+    every layout: List<Bool> {
+      if agrees_before(key, layout, key.reasons.size) { layouts.has(layout) }
+    }
+  }
+
   last_cells = key.cells_of(key.reasons.size)
   if last_cells.size > max_last_cells { return none }
   variations(key.truffles, last_cells)
 }
 
+spec fn differs_only_at(layout: [Bool], other: [Bool], cells: [Int]) -> Bool {
+  other.size == layout.size
+    and every cell in 0..layout.size { other[cell] == layout[cell] or cells.has(cell) }
+}
+
 fn variations(layout: [Bool], cells: [Int]) -> List<List<Bool>> {
+  claim every other: List<Bool> {
+    if differs_only_at(layout, other, cells) { result.has(other) }
+  }
+
   cell = cells.first() else return [copy layout]
   var flipped = copy layout
   flipped[cell] = not layout[cell]

@@ -36,6 +36,10 @@ pub fn Key.comparison_count(self) -> Int { @reasons.count(reason => reason is :c
 
 // Returns the cells that a step decides.
 pub fn Key.cells_of(self, step: Int) -> List<Int> {
+  claim every cell in 0..@steps.size {
+    if @steps[cell] == step { result.has(cell) }
+  }
+
   var cells = List<Int>()
   for cell, decided_at in @steps {
     if decided_at == step { cells.push(cell) }

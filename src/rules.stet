@@ -2,7 +2,7 @@
 //
 // A *layout* says of each cell whether it holds a truffle.
 import ./board { Board }
-import ./puzzles { Clues }
+import ./puzzles { Clues, Key, Reason }
 
 pub spec fn has_truffle(layout: [Bool], cell: Int) -> Bool {
   0 <= cell < layout.size and layout[cell]
@@ -35,4 +35,42 @@ pub spec fn obeys_total(clues: Clues, layout: [Bool]) -> Bool {
 
 pub spec fn is_answer(board: Board, clues: Clues, layout: [Bool]) -> Bool {
   obeys_counts(board, clues, layout) and obeys_total(clues, layout)
+}
+
+// The key gives a step to every cell but those that show a count.
+pub spec fn numbers_every_cell(board: Board, clues: Clues, key: Key) -> Bool {
+  clues.counts.size == board.cells.size
+    and key.truffles.size == board.cells.size
+    and key.steps.size == board.cells.size
+    and every cell in 0..key.steps.size {
+      0 <= key.steps[cell] <= key.reasons.size
+        and (key.steps[cell] == 0) == (clues.counts[cell] is not none)
+    }
+}
+
+// The layout agrees with the key on every cell that's decided before this step.
+pub spec fn agrees_before(key: Key, layout: [Bool], step: Int) -> Bool {
+  layout.size == key.truffles.size and every cell in 0..key.steps.size {
+    if key.steps[cell] < step { has_truffle(layout, cell) == has_truffle(key.truffles, cell) }
+  }
+}
+
+// The layout obeys the clues that the reason names. The total's step may use every count too.
+pub spec fn obeys_reason(board: Board, clues: Clues, layout: [Bool], reason: Reason) -> Bool {
+  match reason {
+    :satisfied(cell) | :crowded(cell) => obeys_count(board, clues, layout, cell)
+    :comparison(more, fewer) =>
+      obeys_count(board, clues, layout, more) and obeys_count(board, clues, layout, fewer)
+    :total => is_answer(board, clues, layout)
+  }
+}
+
+// Given the earlier steps, the step's reason leaves only one way to fill its cells.
+pub spec fn needs_no_guess(board: Board, clues: Clues, key: Key, step: Int) -> Bool {
+  1 <= step <= key.reasons.size and every layout: List<Bool> {
+    if agrees_before(key, layout, step)
+        and obeys_reason(board, clues, layout, key.reasons[step - 1]) {
+      agrees_before(key, layout, step + 1)
+    }
+  }
 }
