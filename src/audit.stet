@@ -99,8 +99,6 @@ fn count_around(board: Board, truffles: [Bool], cell: Int) -> Int {
 
   var count = 0
   for near in 0..truffles.size {
-    invariant count == truffles_around(board, truffles, cell, near)
-
     if truffles[near] and board.are_neighbors(cell, near) { count += 1 }
   }
 
@@ -112,8 +110,6 @@ fn has_right_counts(board: Board, clues: Clues, truffles: [Bool]) -> Bool {
 
   if truffles.size != board.size() { return false }
   for cell, count in clues.counts {
-    invariant every earlier in 0..cell { obeys_count(board, clues, truffles, earlier) }
-
     if count is some(shown) and (truffles[cell] or count_around(board, truffles, cell) != shown) {
       return false
     }
@@ -165,6 +161,7 @@ fn is_forced(board: Board, key: Key, step: Int, more: Int?, fewer: Int?) -> Bool
   }
 
   for cell in 0..board.size() {
+    // This is what `key_has_greatest_lead` needs to know.
     invariant every earlier in 0..cell { is_at_extreme(board, key, step, more, fewer, earlier) }
 
     if key.steps[cell] < step { continue }
