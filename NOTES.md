@@ -18,3 +18,14 @@
 5. The total is printed only if I need it, and I need it only for the last step.
 6. I get ahead by comparing overlapping neighborhoods, and not just by reading one count at a time.
 7. Every board mixes squares, triangles and octagons, and cells that look as if they touch do touch.
+
+## Other rules
+- Three cells in ten hold a truffle, rounded down.
+- No count decides anything by itself at the start, so there's never a 0.
+- The total decides at most six cells. Each of them touches a count, and none could be decided without it.
+- The key compares two counts only when no single count would help.
+- A board looks the same upside down. Its truffles and counts have no symmetry.
+- The truffles in the pictures of neighbors are made up, and say nothing about the answer.
+- The key names the counts by letters in reading order, leaving out I and O.
+- The sheet is written before the key. If both options name one file, it keeps the sheet.
+- The exit code is 2 for a mistake in the options, and 1 if a file can't be saved or the search gives up.
