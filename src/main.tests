@@ -1,6 +1,7 @@
 // These tests run the real main on a simulated machine.
 import server/scenarios { CommandResult, read_file, run_command }
 import ./pictures { read_cells }
+import ./reader { follow_key }
 
 fn with_tool(scene: fn()) { scenarios.run(main, autostart: false, scene) }
 
@@ -69,5 +70,13 @@ test "the printed counts and total are true of the truffles that the key shows" 
       expect cell.labels == ["{around}"] and solved[at].labels == cell.labels
       expect not solved[at].has_truffle
     }
+  })
+}
+
+test "a reader can follow the saved key through the printed sheet" with scenarios {
+  recipe = "--size small --seed 8 --tiling {each(Tiling.all).name} --ending {each(Ending.all).name}"
+  with_tool(() => {
+    sheet_svg = run_command("{recipe} --key key.svg").stdout
+    follow_key(sheet_svg, read_file("key.svg") else panic("the key is saved"))
   })
 }

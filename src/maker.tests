@@ -1,8 +1,13 @@
 // The audit has checked each of these puzzles. These tests are about whether they're any good.
+import ./key_page
 import ./puzzles { Reason }
+import ./reader { follow_key }
+import ./sheet
 
 fn expect_good_puzzle(recipe: Recipe) {
   puzzle = make(recipe)
+  follow_key(sheet.draw(puzzle.board, puzzle.clues, ""), key_page.draw(puzzle, ""))
+
   reasons = puzzle.key.reasons
   expect reasons[0] is :comparison(_, _)
   expect 3 * reasons.count(reason => reason is :comparison(_, _)) >= reasons.size

@@ -1,0 +1,148 @@
+// Works through a printed sheet with its printed key, as a reader would. It sees only the two
+// pages, and takes each sentence at its word, so it must share no code with the program.
+import ./pictures { DrawnCell, read_cells, read_steps, read_total }
+
+// Expects each sentence to be true when it's reached, and to decide just the cells that bear its
+// number, in the way that the key draws them.
+pub fn follow_key(sheet_svg: Str, key_svg: Str) {
+  (printed, solved) = (read_cells(sheet_svg, "board"), read_cells(key_svg, "board"))
+  expect solved.map(cell => cell.corners.size) == printed.map(cell => cell.corners.size)
+  expect neighbors_of(solved) == neighbors_of(printed)
+  expect_letters_in_reading_order(solved)
+
+  var reader = Reader(printed, solved, read_total(sheet_svg))
+  for at, (number, sentence) in read_steps(key_svg) {
+    expect number == at + 1
+    found = reader.follow(sentence)
+    numbered = reader.open.filter(cell => solved[cell].labels == ["{number}"])
+    expect not numbered.is_empty()
+    expect found.truffles == numbered.filter(cell => solved[cell].has_truffle)
+    expect found.empty == numbered.filter(cell => not solved[cell].has_truffle)
+    reader.pencil_in(found)
+  }
+
+  expect reader.open.is_empty() and reader.counts.all((_, count) => count.needs == 0)
+  expect reader.has_used_total == (reader.truffles_left is not none)
+}
+
+// What a count still lacks, and the undecided cells around it.
+data Count { needs: Int, open: List<Int> }
+
+fn Count.helps_alone(self) -> Bool { @open.size > 0 and (@needs == 0 or @needs == @open.size) }
+
+// The cells that a sentence decides.
+data Finding { truffles: List<Int> = [], empty: List<Int> = [] }
+
+type Reader {
+  counts: Map<Text, Count>,  // by their letters
+  open: List<Int>,
+  truffles_left: Int?,  // none if the sheet gives no total
+  has_used_total: Bool = false,
+}
+
+// The numbers come from the sheet, and only their letters from the key.
+fn Reader.new(printed: [DrawnCell], solved: [DrawnCell], total: Int?) -> Reader {
+  open = positions(printed).filter(at => printed[at].labels.is_empty())
+  var counts = Map<Text, Count>()
+  for at, cell in printed {
+    label = cell.labels.first() else continue
+    expect solved[at].labels == cell.labels and not solved[at].has_truffle
+    expect solved[at].letters != ""
+    counts[solved[at].letters] = Count {
+      needs: label.to_int() else panic("a count is a number"),
+      open: open.filter(near => printed[near].touches(cell)),
+    }
+  }
+
+  Reader { counts, open, truffles_left: total }
+}
+
+fn Reader.follow(edit self, sentence: Str) -> Finding {
+  match sentence.trim_suffix(".").words().list() {
+    [name, "has", "all", "its", "truffles"] => {
+      expect @count(name).needs == 0
+      Finding { empty: @count(name).open }
+    }
+    [name, "needs", "all", "its", "open", "cells"] => {
+      expect @count(name).needs == @count(name).open.size
+      Finding { truffles: @count(name).open }
+    }
+    [outer, "needs", "no", "more", "than", inner] => @compare(@count(inner), @count(outer), lead: 0)
+    [more, "needs", lead, "more", "than", fewer] =>
+      @compare(@count(more), @count(fewer), lead.to_int() else panic("the lead is a number"))
+    ["The", "total", "leaves", left, "for", "these", cells, "cells"] => {
+      expect @truffles_left is not none and left.to_int() == @truffles_left
+      expect cells.to_int() == @open.size
+      @has_used_total = true
+      @weigh_total()
+    }
+    else => panic("a reader can't follow \"{sentence}\"")
+  }
+}
+
+fn Reader.count(self, name: Str) -> Count { @counts.get(name) else panic("no count is {name}") }
+
+fn Reader.compare(self, more: Count, fewer: Count, lead: Int) -> Finding {
+  expect not @counts.any((_, count) => count.helps_alone())
+  expect more.open.any(cell => fewer.open.has(cell))
+  expect more.needs - fewer.needs == lead
+
+  // The shared cells give both the same, so the lead has to come from the others.
+  truffles = without(more.open, fewer.open)
+  expect truffles.size == lead
+  Finding { truffles, empty: without(fewer.open, more.open) }
+}
+
+// Tries every way to fill the open cells.
+fn Reader.weigh_total(self) -> Finding {
+  expect @open.size <= 6
+  var ways: List<List<Int>> = [[]]
+  for cell in @open { ways += ways.map(way => way + [cell]) }
+  ways.retain(way => @counts.all((_, count) => way.count(at => count.open.has(at)) == count.needs))
+
+  for cell in @open {
+    expect @counts.any((_, count) => count.open.has(cell))
+    expect ways.any(way => way.has(cell)) and ways.any(way => not way.has(cell))
+  }
+
+  ways.retain(way => way.size == @truffles_left)
+  expect ways.size == 1
+  Finding { truffles: ways[0], empty: without(@open, ways[0]) }
+}
+
+fn Reader.pencil_in(edit self, found: Finding) {
+  decided = found.truffles + found.empty
+  @open = without(@open, decided)
+  @truffles_left = @truffles_left.map(left => left - found.truffles.size)
+  for _, edit count in @counts {
+    count.needs -= found.truffles.count(cell => count.open.has(cell))
+    count.open = without(count.open, decided)
+  }
+}
+
+// A row's cells have their middles level, but for the rounding of their corners.
+fn expect_letters_in_reading_order(solved: [DrawnCell]) {
+  alphabet = "ABCDEFGHJKLMNPQRSTUVWXYZ".char_list().map(letter => "{letter}")
+  names = alphabet + alphabet.flat_map(first => alphabet.map(second => first + second))
+
+  var lettered = solved.filter(cell => cell.letters != "")
+  lettered.sort_with((a, b) => {
+    ((a_x, a_y), (b_x, b_y)) = (middle(a), middle(b))
+    if (a_y - b_y).abs() < 0.2 { a_x < b_x } else { a_y < b_y }
+  })
+
+  expect lettered.map(cell => cell.letters) == names[..lettered.size]
+}
+
+fn middle(cell: DrawnCell) -> (F64, F64) {
+  count = F64(cell.corners.size)
+  (cell.corners.sum(corner => corner.0) / count, cell.corners.sum(corner => corner.1) / count)
+}
+
+fn neighbors_of(cells: [DrawnCell]) -> List<List<Int>> {
+  cells.map(cell => positions(cells).filter(near => cells[near].touches(cell)))
+}
+
+fn positions(cells: [DrawnCell]) -> List<Int> { List.filled_by(cells.size, at => at) }
+
+fn without(cells: [Int], others: [Int]) -> List<Int> { cells.filter(cell => not others.has(cell)) }
