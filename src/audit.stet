@@ -1,9 +1,10 @@
 // The last check of a puzzle before it's printed. It shares no reasoning with the solver.
 import ./board { Board }
+import ./counting { reason_is_true }
 import ./puzzles { Clues, Key, Reason, max_last_cells }
 import ./rules {
   agrees_before, needs_no_guess, numbers_every_cell, is_answer, obeys_count, obeys_counts,
-  obeys_total, truffles_around,
+  obeys_total, truffles_around, does_as_told, has_true_reason,
 }
 
 // A puzzle that has passed the audit, which is the only way to make one.
@@ -15,6 +16,10 @@ pub type Puzzle { pub readonly board: Board, pub readonly clues: Clues, pub read
   // The key decides every cell, and each step follows from its own reason and the steps before it.
   claim numbers_every_cell(@board, @clues, @key)
   claim every step in 1..@key.reasons.size + 1 { needs_no_guess(@board, @clues, @key, step) }
+  // Each step's reason is true, and its cells are filled as that kind of reason says.
+  claim every step in 1..@key.reasons.size + 1 {
+    has_true_reason(@board, @clues, @key, step) and does_as_told(@board, @key, step)
+  }
   // Only the last step may use the total.
   claim every at in 0..@key.reasons.size - 1 { @key.reasons[at] is not :total }
   // The total is given only if the counts alone would allow another answer.
@@ -43,11 +48,16 @@ pub fn approve(take board: Board, take clues: Clues, take key: Key) -> Puzzle {
   if not has_right_total(clues, key.truffles) { fail Flaw.wrong_total }
   for step in 1..key.reasons.size + 1 {
     invariant every done in 1..step { needs_no_guess(board, clues, key, done) }
+    invariant every done in 1..step {
+      has_true_reason(board, clues, key, done) and does_as_told(board, key, done)
+    }
+
     invariant every at in 0..step - 1 {
       key.reasons[at] is not :total or at == key.reasons.size - 1
     }
 
     if not is_justified(board, clues, key, step) { fail Flaw.unjustified_step }
+    proof reason_is_true(board, clues, key, step)
   }
 
   if clues.total is not none and not has_other_answer_without_total(board, clues, key) {
@@ -129,6 +139,8 @@ fn is_justified(board: Board, clues: Clues, key: Key, step: Int) -> Bool {
   proved require numbers_every_cell(board, clues, key) and is_answer(board, clues, key.truffles)
   proved require 1 <= step <= key.reasons.size
   claim if result { needs_no_guess(board, clues, key, step) }
+  claim if result { does_as_told(board, key, step) }
+  claim if result { rules.names_given_clues(clues, key.reasons[step - 1]) }
   claim if result and key.reasons[step - 1] is :total { step == key.reasons.size }
 
   match key.reasons[step - 1] {
@@ -146,10 +158,13 @@ fn is_numbered(clues: Clues, cell: Int) -> Bool {
 }
 
 // Whether the key puts the count of `more` as far ahead of that of `fewer` as the earlier steps
-// allow, and this step's cells all bear on that lead. Changing any of them would then shrink it,
-// and no other change could make that up. A step that uses one count leaves the other out.
+// allow, and this step has just the open cells that bear on that lead. Changing any of them would
+// then shrink it, and no other change could make that up. A step that uses one count leaves the
+// other out.
 fn is_forced(board: Board, key: Key, step: Int, more: Int?, fewer: Int?) -> Bool {
   proved require key.steps.size == board.cells.size and key.truffles.size == board.cells.size
+  claim result
+    == every cell in 0..key.steps.size { is_at_extreme(board, key, step, more, fewer, cell) }
   claim if result {
     every layout: List<Bool> {
       if agrees_before(key, layout, step)
@@ -168,7 +183,7 @@ fn is_forced(board: Board, key: Key, step: Int, more: Int?, fewer: Int?) -> Bool
     (adds, subtracts) = (is_counted_by(board, more, cell), is_counted_by(board, fewer, cell))
     if adds == subtracts {
       if key.steps[cell] == step { return false }
-    } else if key.truffles[cell] != adds {
+    } else if key.truffles[cell] != adds or key.steps[cell] != step {
       return false
     }
   }
@@ -206,7 +221,7 @@ spec fn is_at_extreme(
   if adds == subtracts {
     key.steps[cell] != step
   } else {
-    rules.has_truffle(key.truffles, cell) == adds
+    rules.has_truffle(key.truffles, cell) == adds and key.steps[cell] == step
   }
 }
 

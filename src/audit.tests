@@ -50,6 +50,23 @@ test "a step with the wrong reason is refused" {
   expect approve_comparison(key) fails :unjustified_step
 }
 
+test "a satisfied count that's called crowded is refused, and so is the reverse" {
+  var key = comparison_key()
+  (at, opposite) = each((1, Reason.crowded(2)), (2, Reason.satisfied(0)))
+  key.reasons[at] = opposite
+  expect approve_comparison(key) fails :unjustified_step
+}
+
+test "a step that leaves out a cell that its reason decides is refused" {
+  key = Key { truffles: truffles_of("*.*"), steps: [1, 0, 2], reasons: [:crowded(1), :crowded(1)] }
+  expect approve(grid(3, 1), clues_of(".2."), key) fails :unjustified_step
+}
+
+test "a step that takes in a cell that its reason doesn't reach is refused" {
+  key = Key { truffles: truffles_of(".*."), steps: [0, 1, 1], reasons: [:crowded(0)] }
+  expect approve(grid(3, 1), clues_of("1.."), key) fails :unjustified_step
+}
+
 test "a total that's wrong, missing, not enough or not needed is refused" {
   expect approve(grid(5, 1), clues_of(".1.1.", total: 2), total_key()) fails :wrong_total
   expect approve(grid(5, 1), clues_of(".1.1."), total_key()) fails :unjustified_step

@@ -74,3 +74,97 @@ pub spec fn needs_no_guess(board: Board, clues: Clues, key: Key, step: Int) -> B
     }
   }
 }
+
+pub spec fn shows_count(clues: Clues, cell: Int) -> Bool {
+  0 <= cell < clues.counts.size and clues.counts[cell] is not none
+}
+
+// The clues that the reason names are on the sheet.
+pub spec fn names_given_clues(clues: Clues, reason: Reason) -> Bool {
+  match reason {
+    :satisfied(count) | :crowded(count) => shows_count(clues, count)
+    :comparison(more, fewer) => shows_count(clues, more) and shows_count(clues, fewer)
+    :total => clues.total is not none
+  }
+}
+
+// A cell is *open* at a step if no earlier step has decided it.
+pub spec fn is_open(key: Key, step: Int, cell: Int) -> Bool {
+  0 <= cell < key.steps.size and key.steps[cell] >= step
+}
+
+// What a reason tells the reader to put in an open cell, or none if it says nothing of that cell.
+// The total's step fills them all, and `needs_no_guess` says how.
+spec fn told_by(board: Board, key: Key, reason: Reason, cell: Int) -> Bool? {
+  match reason {
+    :satisfied(count) => if board.are_neighbors(count, cell) { false } else { none }
+    :crowded(count) => if board.are_neighbors(count, cell) { true } else { none }
+    :comparison(more, fewer) => {
+      (is_by_more, is_by_fewer) =
+        (board.are_neighbors(more, cell), board.are_neighbors(fewer, cell))
+      if is_by_more != is_by_fewer { is_by_more } else { none }
+    }
+    :total => has_truffle(key.truffles, cell)
+  }
+}
+
+// The step has just the open cells that its reason speaks of, and fills them as the reason says.
+pub spec fn does_as_told(board: Board, key: Key, step: Int) -> Bool {
+  1 <= step <= key.reasons.size and every cell in 0..key.steps.size {
+    if is_open(key, step, cell) {
+      match told_by(board, key, key.reasons[step - 1], cell) {
+        some(is_truffle) =>
+          key.steps[cell] == step and has_truffle(key.truffles, cell) == is_truffle
+        none => key.steps[cell] > step
+      }
+    }
+  }
+}
+
+// Counts a cell's neighboring truffles that earlier steps found, among the first `limit` cells.
+pub spec fn found_around(board: Board, key: Key, step: Int, cell: Int, limit: Int) -> Int {
+  if limit <= 0 { return 0 }
+  near = limit - 1
+  is_counted = has_truffle(key.truffles, near)
+    and not is_open(key, step, near)
+    and board.are_neighbors(cell, near)
+  found_around(board, key, step, cell, near) + Int(is_counted)
+}
+
+// Counts a cell's open neighbors in the same way, apart from those that it shares with `away_from`.
+pub spec fn open_around(
+  board: Board,
+  key: Key,
+  step: Int,
+  cell: Int,
+  away_from: Int?,
+  limit: Int,
+) -> Int {
+  if limit <= 0 { return 0 }
+  near = limit - 1
+  is_counted = is_open(key, step, near)
+    and board.are_neighbors(cell, near)
+    and not (away_from is some(other) and board.are_neighbors(other, near))
+  open_around(board, key, step, cell, away_from, near) + Int(is_counted)
+}
+
+// What a count *needs* at a step: the number that it shows, less the truffles found around it.
+pub spec fn needs(board: Board, clues: Clues, key: Key, step: Int, count: Int) -> Int {
+  shown = if shows_count(clues, count) { clues.counts[count] else 0 } else { 0 }
+  shown - found_around(board, key, step, count, board.cells.size)
+}
+
+// What the step's reason says of its clues is true when the reader gets to it.
+pub spec fn has_true_reason(board: Board, clues: Clues, key: Key, step: Int) -> Bool {
+  if step < 1 or step > key.reasons.size { return false }
+  (reason, size) = (key.reasons[step - 1], board.cells.size)
+  names_given_clues(clues, reason) and match reason {
+    :satisfied(count) => needs(board, clues, key, step, count) == 0
+    :crowded(count) =>
+      needs(board, clues, key, step, count) == open_around(board, key, step, count, none, size)
+    :comparison(more, fewer) => needs(board, clues, key, step, more)
+        - needs(board, clues, key, step, fewer)
+      == open_around(board, key, step, more, fewer, size)
+    :total => true
+  }
+}
