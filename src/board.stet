@@ -18,6 +18,22 @@ pub fn Cell.touches(self, other: Cell) -> Bool { @corners.any(corner => other.co
 
 // Everywhere else, a cell is named by its position in `cells`.
 pub type Board { pub readonly cells: List<Cell>, pub readonly neighbors: List<List<Int>> }
+  // `neighbors` is never out of step with the cells' corners.
+  claim @neighbors.size == @cells.size
+    and every cell in 0..@cells.size { @neighbors[cell] == touching(@cells, cell, @cells.size) }
+
+// The other cells that touch this one, in order, among the first `limit`.
+pub spec fn touching(cells: [Cell], cell: Int, limit: Int) -> List<Int> {
+  claim every other in result { 0 <= other < cells.size }
+
+  if limit <= 0 { return [] }
+  other = limit - 1
+  is_touching = 0 <= cell < cells.size
+    and other < cells.size
+    and other != cell
+    and cells[cell].touches(cells[other])
+  if is_touching { touching(cells, cell, other) + [other] } else { touching(cells, cell, other) }
+}
 
 pub fn Board.new(take cells: List<Cell>) -> Board {
   neighbors = List.filled_by(cells.size, cell => find_neighbors(cells, cell))
@@ -33,6 +49,8 @@ pub fn Board.are_neighbors(self, a: Int, b: Int) -> Bool {
 }
 
 fn find_neighbors(cells: [Cell], cell: Int) -> List<Int> {
+  claim result == touching(cells, cell, cells.size)
+
   var found = List<Int>()
   for other in 0..cells.size {
     if other != cell and cells[cell].touches(cells[other]) { found.push(other) }

@@ -1,5 +1,5 @@
 // Lemmas that turn facts about a step's cells into facts about what its counts need.
-import ./board { Board }
+import ./board { Board, touching }
 import ./puzzles { Clues, Key }
 import ./rules {
   does_as_told, found_around, has_true_reason, is_answer, names_given_clues, numbers_every_cell,
@@ -33,6 +33,25 @@ proof fn reason_adds_up(board: Board, key: Key, step: Int, limit: Int) {
 }
 
 // The neighboring truffles that are yet to be found, among the first `limit` cells.
-spec fn hidden_around(board: Board, key: Key, step: Int, cell: Int, limit: Int) -> Int {
+pub spec fn hidden_around(board: Board, key: Key, step: Int, cell: Int, limit: Int) -> Int {
   truffles_around(board, key.truffles, cell, limit) - found_around(board, key, step, cell, limit)
+}
+
+// Going through a cell's list of neighbors counts the same truffles as going through the board.
+pub proof fn neighbors_hold_hidden_truffles(
+  board: Board,
+  key: Key,
+  step: Int,
+  cell: Int,
+  limit: Int,
+) {
+  require key.truffles.size == board.cells.size, key.steps.size == board.cells.size
+  require 0 <= limit <= board.cells.size
+  claim touching(board.cells, cell, limit)
+      .count(near => key.truffles[near] and key.steps[near] >= step)
+    == hidden_around(board, key, step, cell, limit)
+
+  if limit > 0 {
+    neighbors_hold_hidden_truffles(board, key, step, cell, limit - 1)
+  }
 }

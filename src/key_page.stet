@@ -1,11 +1,13 @@
 // The page with the answer. It numbers the cells in the order they can be decided, and says why.
 import markup
 import ./audit { Puzzle }
+import ./counting { neighbors_hold_hidden_truffles }
 import ./drawing {
   Area, Position, Room, View, centered_text, content_width, faint_ink, ink, label, margin, number,
   page_height, page_width,
 }
 import ./puzzles { Clues }
+import ./rules { found_in_all, needs, shows_count }
 
 const columns = 3
 const row_height = 15.0
@@ -115,16 +117,38 @@ fn explain(puzzle: Puzzle, step: Int) -> Text {
         "{first} needs {lead} more than {second}."
       }
     }
-    :total => {
-      cells = key.cells_of(step)
-      "The total leaves {cells.count(cell => key.truffles[cell])} for these {cells.size} cells."
-    }
+    :total =>
+      "The total leaves {still_buried(puzzle, step)} for these {key.cells_of(step).size} cells."
   }
 }
 
 // The truffles around a count that haven't been found before this step.
 fn still_needed(puzzle: Puzzle, cell: Int, step: Int) -> Int {
+  proved require shows_count(puzzle.clues, cell)
+  claim result == needs(puzzle.board, puzzle.clues, puzzle.key, step, cell)
+
+  proof neighbors_hold_hidden_truffles(
+    puzzle.board, puzzle.key, step, cell, puzzle.board.cells.size,
+  )
   puzzle.board.neighbors[cell].count(
     near => puzzle.key.truffles[near] and puzzle.key.steps[near] >= step
   )
+}
+
+// The truffles on the whole board that haven't been found before this step.
+fn still_buried(puzzle: Puzzle, step: Int) -> Int {
+  claim if puzzle.clues.total is some(total) {
+    result == total - found_in_all(puzzle.key, step, puzzle.board.cells.size)
+  }
+
+  var count = 0
+  for cell, is_truffle in puzzle.key.truffles {
+    invariant count
+      == puzzle.key.truffles[..cell].count(is_buried => is_buried)
+        - found_in_all(puzzle.key, step, cell)
+
+    if is_truffle and puzzle.key.steps[cell] >= step { count += 1 }
+  }
+
+  count
 }

@@ -121,14 +121,21 @@ pub spec fn does_as_told(board: Board, key: Key, step: Int) -> Bool {
   }
 }
 
-// Counts a cell's neighboring truffles that earlier steps found, among the first `limit` cells.
+spec fn is_found(key: Key, step: Int, cell: Int) -> Bool {
+  has_truffle(key.truffles, cell) and not is_open(key, step, cell)
+}
+
+// Counts the truffles that earlier steps found, among the first `limit` cells.
+pub spec fn found_in_all(key: Key, step: Int, limit: Int) -> Int {
+  if limit <= 0 { return 0 }
+  found_in_all(key, step, limit - 1) + Int(is_found(key, step, limit - 1))
+}
+
+// Counts just those that are a cell's neighbors.
 pub spec fn found_around(board: Board, key: Key, step: Int, cell: Int, limit: Int) -> Int {
   if limit <= 0 { return 0 }
-  near = limit - 1
-  is_counted = has_truffle(key.truffles, near)
-    and not is_open(key, step, near)
-    and board.are_neighbors(cell, near)
-  found_around(board, key, step, cell, near) + Int(is_counted)
+  is_counted = is_found(key, step, limit - 1) and board.are_neighbors(cell, limit - 1)
+  found_around(board, key, step, cell, limit - 1) + Int(is_counted)
 }
 
 // Counts a cell's open neighbors in the same way, apart from those that it shares with `away_from`.
