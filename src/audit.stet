@@ -1,10 +1,11 @@
 // The last check of a puzzle before it's printed. It shares no reasoning with the solver.
 import ./board { Board }
+import ./comparisons { is_needless_comparison }
 import ./counting { reason_is_true }
 import ./puzzles { Clues, Key, Reason, max_last_cells }
 import ./rules {
   agrees_before, needs_no_guess, numbers_every_cell, is_answer, obeys_count, obeys_counts,
-  obeys_total, truffles_around, does_as_told, has_true_reason,
+  obeys_total, truffles_around, does_as_told, has_true_reason, is_real_if_comparison,
 }
 
 // A puzzle that has passed the audit, which is the only way to make one.
@@ -20,6 +21,8 @@ pub type Puzzle { pub readonly board: Board, pub readonly clues: Clues, pub read
   claim every step in 1..@key.reasons.size + 1 {
     has_true_reason(@board, @clues, @key, step) and does_as_told(@board, @key, step)
   }
+  // Two counts are compared only if they overlap, and no single count would help.
+  claim every step in 1..@key.reasons.size + 1 { is_real_if_comparison(@board, @clues, @key, step) }
   // Only the last step may use the total.
   claim every at in 0..@key.reasons.size - 1 { @key.reasons[at] is not :total }
   // The total is given only if the counts alone would allow another answer.
@@ -35,7 +38,13 @@ spec fn is_ambiguous_without_total(board: Board, clues: Clues, key: Key) -> Bool
   any other: List<Bool> { other != key.truffles and obeys_counts(board, clues, other) }
 }
 
-pub type Flaw = misnumbered | wrong_count | wrong_total | unjustified_step | needless_total
+pub type Flaw =
+  | misnumbered
+  | wrong_count
+  | wrong_total
+  | unjustified_step
+  | needless_comparison
+  | needless_total
 
 pub fn approve(take board: Board, take clues: Clues, take key: Key) -> Puzzle {
   // It passes the puzzle on as it was given.
@@ -52,11 +61,13 @@ pub fn approve(take board: Board, take clues: Clues, take key: Key) -> Puzzle {
       has_true_reason(board, clues, key, done) and does_as_told(board, key, done)
     }
 
+    invariant every done in 1..step { is_real_if_comparison(board, clues, key, done) }
     invariant every at in 0..step - 1 {
       key.reasons[at] is not :total or at == key.reasons.size - 1
     }
 
     if not is_justified(board, clues, key, step) { fail Flaw.unjustified_step }
+    if is_needless_comparison(board, clues, key, step) { fail Flaw.needless_comparison }
     proof reason_is_true(board, clues, key, step)
   }
 

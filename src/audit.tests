@@ -67,6 +67,45 @@ test "a step that takes in a cell that its reason doesn't reach is refused" {
   expect approve(grid(3, 1), clues_of("1.."), key) fails :unjustified_step
 }
 
+test "a comparison of counts that share no open cell is refused" {
+  key = Key {
+    truffles: truffles_of(".*.."),
+    steps: [0, 1, 1, 0],
+    reasons: [:comparison(more: 0, fewer: 3)],
+  }
+
+  expect approve(grid(4, 1), clues_of("1..0"), key) fails :needless_comparison
+}
+
+test "a comparison is refused while one of its own counts would help" {
+  key = Key {
+    truffles: truffles_of("*..."),
+    steps: [1, 0, 2, 0],
+    reasons: [:comparison(more: 1, fewer: 3), :satisfied(3)],
+  }
+
+  expect approve(grid(4, 1), clues_of(".1.0"), key) fails :needless_comparison
+}
+
+test "a comparison has to wait for a count that would help elsewhere" {
+  (board, clues) = (grid(6, 2), clues_of("1211.0 ...1.."))
+  key = Key {
+    truffles: truffles_of("...... *.*..."),
+    steps: [0, 0, 0, 0, 1, 0, 4, 3, 2, 0, 1, 1],
+    reasons: [:satisfied(5), :crowded(3), :satisfied(2), :crowded(0)],
+  }
+
+  expect approve(board, clues, key) succeeds
+
+  hasty = Key {
+    ..key,
+    steps: [0, 0, 0, 0, 2, 0, 4, 3, 1, 0, 2, 2],
+    reasons: [:comparison(more: 1, fewer: 0), :satisfied(5), :satisfied(2), :crowded(0)],
+  }
+
+  expect approve(board, clues, hasty) fails :needless_comparison
+}
+
 test "a total that's wrong, missing, not enough or not needed is refused" {
   expect approve(grid(5, 1), clues_of(".1.1.", total: 2), total_key()) fails :wrong_total
   expect approve(grid(5, 1), clues_of(".1.1."), total_key()) fails :unjustified_step

@@ -24,7 +24,11 @@ pub type Board { pub readonly cells: List<Cell>, pub readonly neighbors: List<Li
 
 // The other cells that touch this one, in order, among the first `limit`.
 pub spec fn touching(cells: [Cell], cell: Int, limit: Int) -> List<Int> {
-  claim every other in result { 0 <= other < cells.size }
+  claim every other in result { 0 <= other < min(limit, cells.size) }
+  claim every other in 0..min(limit, cells.size) {
+    result.has(other)
+      == (0 <= cell < cells.size and other != cell and cells[cell].touches(cells[other]))
+  }
 
   if limit <= 0 { return [] }
   other = limit - 1

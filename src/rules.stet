@@ -175,3 +175,43 @@ pub spec fn has_true_reason(board: Board, clues: Clues, key: Key, step: Int) -> 
     :total => true
   }
 }
+
+// Given the earlier steps, this count by itself would allow the cell to be filled the other way.
+pub spec fn leaves_in_doubt(
+  board: Board,
+  clues: Clues,
+  key: Key,
+  step: Int,
+  count: Int,
+  cell: Int,
+) -> Bool {
+  any layout: List<Bool> {
+    agrees_before(key, layout, step)
+      and obeys_count(board, clues, layout, count)
+      and has_truffle(layout, cell) != has_truffle(key.truffles, cell)
+  }
+}
+
+// A reader who took one count at a time couldn't decide any cell at this step.
+pub spec fn no_count_helps(board: Board, clues: Clues, key: Key, step: Int) -> Bool {
+  every count in 0..clues.counts.size {
+    every cell in 0..key.steps.size {
+      if shows_count(clues, count) and is_open(key, step, cell) {
+        leaves_in_doubt(board, clues, key, step, count, cell)
+      }
+    }
+  }
+}
+
+// If the step is called a comparison, its two counts share an open cell, and it had to be made.
+pub spec fn is_real_if_comparison(board: Board, clues: Clues, key: Key, step: Int) -> Bool {
+  if 1 <= step <= key.reasons.size and key.reasons[step - 1] is :comparison(more, fewer) {
+    more != fewer and no_count_helps(board, clues, key, step) and any cell in 0..key.steps.size {
+      is_open(key, step, cell)
+        and board.are_neighbors(more, cell)
+        and board.are_neighbors(fewer, cell)
+    }
+  } else {
+    true
+  }
+}

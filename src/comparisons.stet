@@ -1,0 +1,111 @@
+// The part of the audit that checks that a step deserves to be called a comparison.
+import ./board { Board }
+import ./puzzles { Clues, Key }
+import ./rules {
+  agrees_before, has_truffle, is_answer, is_open, is_real_if_comparison, leaves_in_doubt,
+  names_given_clues, no_count_helps, numbers_every_cell, obeys_count, shows_count, truffles_around,
+}
+
+// Whether the step compares counts that don't overlap, or does so while a single count would help.
+pub fn is_needless_comparison(board: Board, clues: Clues, key: Key, step: Int) -> Bool {
+  proved require numbers_every_cell(board, clues, key) and is_answer(board, clues, key.truffles)
+  proved require 1 <= step <= key.reasons.size and names_given_clues(clues, key.reasons[step - 1])
+  claim if not result { is_real_if_comparison(board, clues, key, step) }
+
+  :comparison(more, fewer) = key.reasons[step - 1] else return false
+  overlaps =
+    board.neighbors[more].any(near => key.steps[near] >= step and board.are_neighbors(fewer, near))
+  more == fewer or not overlaps or any_count_helps(board, clues, key, step)
+}
+
+fn any_count_helps(board: Board, clues: Clues, key: Key, step: Int) -> Bool {
+  proved require numbers_every_cell(board, clues, key) and is_answer(board, clues, key.truffles)
+  proved require step >= 1
+  claim if not result { no_count_helps(board, clues, key, step) }
+
+  for count, shown in clues.counts {
+    invariant every earlier in 0..count {
+      if shows_count(clues, earlier) { not helps_alone(board, key, step, earlier) }
+    }
+
+    if shown is not none and helps_alone(board, key, step, count) { return true }
+  }
+
+  prove every count in 0..clues.counts.size {
+    every cell in 0..key.steps.size {
+      if shows_count(clues, count) and is_open(key, step, cell) {
+        leaves_in_doubt(board, clues, key, step, count, cell)
+      }
+    }
+  } by {
+    cell_stays_in_doubt(board, clues, key, step, count, cell)
+  }
+
+  false
+}
+
+// A count helps by itself if it has open neighbors, and they all turn out alike.
+fn helps_alone(board: Board, key: Key, step: Int, count: Int) -> Bool {
+  (open_neighbor(board, key, step, count, is_truffle: true) is none)
+    != (open_neighbor(board, key, step, count, is_truffle: false) is none)
+}
+
+fn open_neighbor(board: Board, key: Key, step: Int, count: Int, is_truffle: Bool) -> Int? {
+  board.neighbors[count].first_where(
+    near => key.steps[near] >= step and key.truffles[near] == is_truffle
+  )
+}
+
+// A count doesn't notice a change to a cell that it doesn't touch. Nor does it notice one to a
+// neighbor, if another open neighbor changes the opposite way.
+proof fn cell_stays_in_doubt(
+  board: Board,
+  clues: Clues,
+  key: Key,
+  step: Int,
+  count: Int,
+  cell: Int,
+) {
+  require numbers_every_cell(board, clues, key), obeys_count(board, clues, key.truffles, count)
+  require step >= 1, shows_count(clues, count), is_open(key, step, cell)
+  require not helps_alone(board, key, step, count)
+  claim leaves_in_doubt(board, clues, key, step, count, cell)
+
+  is_truffle = key.truffles[cell]
+  flipped = key.truffles.with_item_at(cell, not is_truffle)
+  change_moves_count(board, key.truffles, cell, not is_truffle, count, board.cells.size)
+  if board.are_neighbors(count, cell)
+      and open_neighbor(board, key, step, count, not is_truffle) is some(other) {
+    swapped = flipped.with_item_at(other, is_truffle)
+    change_moves_count(board, flipped, other, is_truffle, count, board.cells.size)
+    prove agrees_before(key, swapped, step)
+      and obeys_count(board, clues, swapped, count)
+      and has_truffle(swapped, cell) != is_truffle
+  } else {
+    prove agrees_before(key, flipped, step)
+      and obeys_count(board, clues, flipped, count)
+      and has_truffle(flipped, cell) != is_truffle
+  }
+}
+
+proof fn change_moves_count(
+  board: Board,
+  layout: [Bool],
+  cell: Int,
+  is_truffle: Bool,
+  count: Int,
+  limit: Int,
+) {
+  require 0 <= cell < layout.size, 0 <= limit <= layout.size
+  claim truffles_around(board, layout.with_item_at(cell, is_truffle), count, limit)
+      - truffles_around(board, layout, count, limit)
+    == if cell < limit and board.are_neighbors(count, cell) {
+      Int(is_truffle) - Int(layout[cell])
+    } else {
+      0
+    }
+
+  if limit > 0 {
+    change_moves_count(board, layout, cell, is_truffle, count, limit - 1)
+  }
+}
