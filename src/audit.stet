@@ -17,6 +17,8 @@ pub type Puzzle { pub readonly board: Board, pub readonly clues: Clues, pub read
   // The key decides every cell, and each step follows from its own reason and the steps before it.
   claim numbers_every_cell(@board, @clues, @key)
   claim every step in 1..@key.reasons.size + 1 { needs_no_guess(@board, @clues, @key, step) }
+  // No step is padding.
+  claim every step in 1..@key.reasons.size + 1 { @key.steps.has(step) }
   // Each step's reason is true, and its cells are filled as that kind of reason says.
   claim every step in 1..@key.reasons.size + 1 {
     has_true_reason(@board, @clues, @key, step) and does_as_told(@board, @key, step)
@@ -97,6 +99,9 @@ proof fn answers_follow_key(board: Board, clues: Clues, key: Key, layout: [Bool]
 // Each cell has either a count or a step, and each step has a cell.
 fn is_numbered_in_order(board: Board, clues: Clues, key: Key) -> Bool {
   claim if result { numbers_every_cell(board, clues, key) }
+  claim if result {
+    every step in 1..key.reasons.size + 1 { key.steps.has(step) }
+  }
 
   size = board.size()
   if clues.counts.size != size or key.truffles.size != size or key.steps.size != size {

@@ -7,6 +7,18 @@ import ./maker { Ending, Recipe }
 import ./sheet
 import ./tilings { Scale, Tiling }
 
+// Both pages are drawn from a puzzle that the maker returned, so its claims hold for them.
+claim before sheet.draw(board, clues, _) {
+  any maker.make(_) returned made { board.cells == made.board.cells and clues == made.clues }
+}
+
+claim before key_page.draw(puzzle, _) {
+  any maker.make(_) returned made { identical(puzzle, made) }
+}
+
+// It's the same puzzle on both, since only one is made.
+claim before maker.make(_) { not maker.make called }
+
 // Makes a puzzle in which numbers count the truffles in neighboring cells, as an SVG page.
 data Options {
   out: cli.File?,           // save the sheet here, and don't print it

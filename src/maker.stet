@@ -20,6 +20,12 @@ pub data Recipe { tiling: Tiling, scale: Scale, ending: Ending, seed: u32 }
 pub type NoPuzzleFound {}
 
 pub fn make(recipe: Recipe) -> Puzzle {
+  // It opens with a comparison, and at least a third of its steps are comparisons.
+  claim if succeeds { result.key.reasons.first() is some(:comparison(_, _)) }
+  claim if succeeds {
+    3 * result.key.reasons.count(reason => reason is :comparison(_, _)) >= result.key.reasons.size
+  }
+
   var rng = random.new(recipe.seed)
   board = Board(recipe.tiling.lay(recipe.scale, edit rng))
   for _ in 0..max_attempts {
@@ -130,6 +136,7 @@ fn ends_well_on_total(board: Board, draft: Draft) -> Bool {
 
 fn is_worth_printing(board: Board, draft: Draft, ending: Ending) -> Bool {
   giveaway_count(board, draft.clues) == 0
+    and draft.key.reasons.first() is some(:comparison(_, _))
     and 3 * draft.key.comparison_count() >= draft.key.reasons.size
     and (ending is :counts or ends_well_on_total(board, draft))
 }

@@ -1,4 +1,5 @@
 // The audit has checked each of these puzzles. These tests are about whether they're any good.
+import ./fixtures { grid }
 import ./key_page
 import ./puzzles { Reason }
 import ./reader { follow_key }
@@ -49,4 +50,25 @@ test "a seed repeats its puzzle, and another seed doesn't" {
   recipe = Recipe { tiling: :rosette, scale: :small, ending: :total, seed: 1 }
   expect make(recipe).clues == make(recipe).clues
   expect make(recipe).clues != make(Recipe { ..recipe, seed: 2 }).clues
+}
+
+// Judges a grid such as "##. *..", with # for a count and a star for a truffle.
+fn is_worth(picture: Str, ending: Ending) -> Bool {
+  rows = picture.words().list()
+  board = grid(rows[0].size, rows.size)
+  spots = rows.join("").bytes.map(mark => match mark {
+    '*' => Spot.truffle
+    '#' => Spot.numbered
+    else => Spot.blank
+  })
+
+  draft = try_out(board, spots, ending) else panic("it's solved")
+  is_worth_printing(board, draft, ending)
+}
+
+test "a draft is dropped if it has too few comparisons, a giveaway or the wrong ending" {
+  expect is_worth("###### .**.*.", :counts)             // Two steps in six are comparisons.
+  expect not is_worth("###### *.*.*.", :counts)         // Here it's one in five.
+  expect not is_worth("###### ###### .**.*.", :counts)  // The top row is all 0s.
+  expect not is_worth("###### .**.*.", :total)
 }
