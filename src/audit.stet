@@ -29,6 +29,12 @@ pub type Puzzle { pub readonly board: Board, pub readonly clues: Clues, pub read
   claim every at in 0..@key.reasons.size - 1 { @key.reasons[at] is not :total }
   // The total is given only if the counts alone would allow another answer.
   claim if @clues.total is not none { is_ambiguous_without_total(@board, @clues, @key) }
+  // It's given just when the last step uses it. That step has six cells at most, and each needs it.
+  claim (@clues.total is not none) == (@key.reasons.last() is some(:total))
+  claim if @clues.total is not none {
+    @key.steps.count(step => step == @key.reasons.size) <= 6
+      and last_cells_need_total(@board, @clues, @key)
+  }
 
 spec fn has_one_answer(board: Board, clues: Clues, key: Key) -> Bool {
   every layout: List<Bool> {
@@ -38,6 +44,19 @@ spec fn has_one_answer(board: Board, clues: Clues, key: Key) -> Bool {
 
 spec fn is_ambiguous_without_total(board: Board, clues: Clues, key: Key) -> Bool {
   any other: List<Bool> { other != key.truffles and obeys_counts(board, clues, other) }
+}
+
+spec fn last_cells_need_total(board: Board, clues: Clues, key: Key) -> Bool {
+  every cell in 0..key.steps.size {
+    if key.steps[cell] == key.reasons.size { counts_leave_in_doubt(board, clues, key, cell) }
+  }
+}
+
+spec fn counts_leave_in_doubt(board: Board, clues: Clues, key: Key, cell: Int) -> Bool {
+  any other: List<Bool> {
+    obeys_counts(board, clues, other)
+      and rules.has_truffle(other, cell) != rules.has_truffle(key.truffles, cell)
+  }
 }
 
 pub type Flaw =
@@ -73,9 +92,7 @@ pub fn approve(take board: Board, take clues: Clues, take key: Key) -> Puzzle {
     proof reason_is_true(board, clues, key, step)
   }
 
-  if clues.total is not none and not has_other_answer_without_total(board, clues, key) {
-    fail Flaw.needless_total
-  }
+  if clues.total is not none and not is_total_needed(board, clues, key) { fail Flaw.needless_total }
 
   prove every layout: List<Bool> {
     if is_answer(board, clues, layout) { layout == key.truffles }
@@ -298,13 +315,40 @@ fn is_settled_by_total(board: Board, clues: Clues, key: Key) -> Bool {
   clues.total is not none
 }
 
-fn has_other_answer_without_total(board: Board, clues: Clues, key: Key) -> Bool {
+// Whether the last step uses the total, and the counts alone would settle none of its cells.
+fn is_total_needed(board: Board, clues: Clues, key: Key) -> Bool {
   proved require numbers_every_cell(board, clues, key)
-  claim if result { is_ambiguous_without_total(board, clues, key) }
+  claim if result {
+    key.uses_total() and last_cells_need_total(board, clues, key)
+  }
 
+  claim if result {
+    key.steps.count(step => step == key.reasons.size) <= max_last_cells
+  }
+
+  if not key.uses_total() { return false }
   layouts = endings(key) else return false
+  for cell, step in key.steps {
+    invariant every earlier in 0..cell {
+      if key.steps[earlier] == key.reasons.size {
+        counts_leave_in_doubt(board, clues, key, earlier)
+      }
+    }
+
+    if step == key.reasons.size and not can_differ(board, clues, key, cell, layouts) {
+      return false
+    }
+  }
+
+  true
+}
+
+// Whether one of these layouts fits the counts, and fills the cell the other way from the key.
+fn can_differ(board: Board, clues: Clues, key: Key, cell: Int, layouts: [List<Bool>]) -> Bool {
+  claim if result { counts_leave_in_doubt(board, clues, key, cell) }
+
   for layout in layouts {
-    if layout != key.truffles and has_right_counts(board, clues, layout) { return true }
+    if layout[cell] != key.truffles[cell] and has_right_counts(board, clues, layout) { return true }
   }
 
   false
@@ -315,6 +359,10 @@ fn has_other_answer_without_total(board: Board, clues: Clues, key: Key) -> Bool 
 fn endings(key: Key) -> List<List<Bool>>? {
   proved require key.steps.size == key.truffles.size
     and every step in key.steps { step <= key.reasons.size }
+  claim if result is not none {
+    key.steps.count(step => step == key.reasons.size) <= max_last_cells
+  }
+
   claim if result is some(layouts) {
     every layout: List<Bool> {
       if agrees_before(key, layout, key.reasons.size) { layouts.has(layout) }

@@ -19,6 +19,12 @@ fn total_key() -> Key {
   Key { truffles: truffles_of("..*.."), steps: [1, 0, 1, 0, 1], reasons: [:total] }
 }
 
+// A row with no counts, whose total is 0.
+fn approve_empty_row(size: Int) -> Puzzle {
+  key = Key { truffles: List.filled(size, false), steps: List.filled(size, 1), reasons: [:total] }
+  approve(grid(size, 1), clues_of(".".repeat(size), total: 0), key)
+}
+
 test "sound puzzles pass" {
   expect approve_comparison(comparison_key()).key == comparison_key()
   expect approve(grid(5, 1), clues_of(".1.1.", total: 1), total_key()).key == total_key()
@@ -113,6 +119,21 @@ test "a total that's wrong, missing, not enough or not needed is refused" {
   guess = Key { truffles: truffles_of("*.."), steps: [1, 0, 1], reasons: [:total] }
   expect approve(grid(3, 1), clues_of(".1.", total: 1), guess) fails :unjustified_step
   expect approve_comparison(comparison_key(), total: 2) fails :needless_total
+}
+
+test "a total's step is refused if the counts would settle one of its cells" {
+  key = Key {
+    truffles: truffles_of("..*....."),
+    steps: [1, 0, 1, 0, 1, 1, 0, 1],
+    reasons: [:total],
+  }
+
+  expect approve(grid(8, 1), clues_of(".1.1..0.", total: 1), key) fails :needless_total
+}
+
+test "the total may decide six cells, but not seven" {
+  expect approve_empty_row(6) succeeds
+  expect approve_empty_row(7) fails :unjustified_step
 }
 
 test "it accepts every key that the solver finds" (spots: [Spot; 12]) {

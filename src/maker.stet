@@ -26,6 +26,11 @@ pub fn make(recipe: Recipe) -> Puzzle {
     3 * result.key.reasons.count(reason => reason is :comparison(_, _)) >= result.key.reasons.size
   }
 
+  // It has a total just if the editor asked for one.
+  claim if succeeds {
+    (result.clues.total is not none) == (recipe.ending is :total)
+  }
+
   var rng = random.new(recipe.seed)
   board = Board(recipe.tiling.lay(recipe.scale, edit rng))
   for _ in 0..max_attempts {
@@ -138,5 +143,12 @@ fn is_worth_printing(board: Board, draft: Draft, ending: Ending) -> Bool {
   giveaway_count(board, draft.clues) == 0
     and draft.key.reasons.first() is some(:comparison(_, _))
     and 3 * draft.key.comparison_count() >= draft.key.reasons.size
-    and (ending is :counts or ends_well_on_total(board, draft))
+    and ends_as_asked(board, draft, ending)
+}
+
+fn ends_as_asked(board: Board, draft: Draft, ending: Ending) -> Bool {
+  match ending {
+    :total => ends_well_on_total(board, draft)
+    :counts => not draft.key.uses_total()
+  }
 }

@@ -36,6 +36,7 @@ pub fn Key.comparison_count(self) -> Int { @reasons.count(reason => reason is :c
 
 // Returns the cells that a step decides.
 pub fn Key.cells_of(self, step: Int) -> List<Int> {
+  claim result.size == @steps.count(decided_at => decided_at == step)
   claim every cell in 0..@steps.size {
     if @steps[cell] == step { result.has(cell) }
   }
