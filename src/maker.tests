@@ -1,13 +1,22 @@
 // The audit has checked each of these puzzles. These tests are about whether they're any good.
 import ./fixtures { grid }
 import ./key_page
+import ./proofreader { expect_green_counts, expect_legible }
 import ./puzzles { Reason }
 import ./reader { follow_key }
 import ./sheet
 
+fn expect_good_pages(puzzle: Puzzle) {
+  (sheet_svg, key_svg) = (sheet.draw(puzzle.board, puzzle.clues, ""), key_page.draw(puzzle, ""))
+  follow_key(sheet_svg, key_svg)
+  expect_legible(sheet_svg)
+  expect_legible(key_svg)
+  expect_green_counts(sheet_svg, key_svg)
+}
+
 fn expect_good_puzzle(recipe: Recipe) {
   puzzle = make(recipe)
-  follow_key(sheet.draw(puzzle.board, puzzle.clues, ""), key_page.draw(puzzle, ""))
+  expect_good_pages(puzzle)
 
   reasons = puzzle.key.reasons
   expect reasons[0] is :comparison(_, _)

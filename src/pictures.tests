@@ -5,11 +5,17 @@ pub data DrawnCell {
   fill: Text,
   labels: List<Text> = [],
   letters: Text = "",  // what the key writes beside a count
+  label_color: Text? = none,
   has_truffle: Bool = false,
 }
 
 pub fn DrawnCell.touches(self, other: DrawnCell) -> Bool {
   @corners != other.corners and @corners.any(corner => other.corners.has(corner))
+}
+
+pub fn DrawnCell.middle(self) -> (F64, F64) {
+  count = F64(@corners.size)
+  (@corners.sum(corner => corner.0) / count, @corners.sum(corner => corner.1) / count)
 }
 
 fn DrawnCell.holds(self, point: (F64, F64)) -> Bool {
@@ -42,10 +48,12 @@ pub fn read_cells(svg: Str, id: Str) -> List<DrawnCell> {
     } else if line.starts_with("<text") {
       at = find_cell(cells, point(between(line, " x=\"", "\" font"), "\" y=\""))
       cells[at].labels.push(between(line, ">", "<"))
+      cells[at].label_color = between(line, "fill=\"", "\"")
       if line.cut_text("<tspan").1 is some(span) { cells[at].letters = between(span, ">", "<") }
     } else if line.contains("class=\"truffle\"") {
       at = find_cell(cells, point(between(line, "d=\"M", "A"), " "))
       cells[at].has_truffle = true
+      cells[at].labels.clear()  // It covers whatever was written before it.
     }
   }
 
@@ -63,16 +71,48 @@ pub fn read_total(svg: Str) -> Int? {
   total
 }
 
-data DrawnText { x: F64, y: F64, words: Text }
+pub data DrawnText { x: F64, y: F64, words: Text }
+
+fn length(element: Str, name: Str) -> F64 {
+  between(element, " {name}=\"", "\"").to_float() else panic("{name} is a number")
+}
+
+fn read_texts(svg: Str) -> List<DrawnText> {
+  elements = svg.lines().filter(line => line.starts_with("<text"))
+  elements.map(line => DrawnText {
+    x: length(line, "x"),
+    y: length(line, "y"),
+    words: between(line, ">", "<"),
+  })
+}
+
+// Returns all that's written on a page, apart from the labels of its board.
+pub fn read_prose(svg: Str) -> List<DrawnText> {
+  read_texts(svg.replace(between(svg, "<g id=\"board\">", "</g>"), ""))
+}
+
+pub data Frame { left: F64, top: F64, right: F64, bottom: F64 }
+
+pub fn Frame.holds(self, place: (F64, F64)) -> Bool {
+  @left <= place.0 <= @right and @top <= place.1 <= @bottom
+}
+
+// Returns the frame that crops the group with this id.
+pub fn read_frame(svg: Str, id: Str) -> Frame {
+  element = between(svg, "<g id=\"{id}\">\n<svg", ">")
+  (left, top) = (length(element, "x"), length(element, "y"))
+  Frame {
+    left,
+    top,
+    right: left + length(element, "width"),
+    bottom: top + length(element, "height"),
+  }
+}
 
 // Returns the rows of the key's list, each as its number and the sentence beside it. They come in
 // the order that they're read: down each column in turn.
 pub fn read_steps(svg: Str) -> List<(Int, Text)> {
-  texts = between(svg, "<g id=\"steps\"", "</g>").lines()[1..].map(line => {
-    (x, y) = point("{between(line, " x=\"", "\"")},{between(line, " y=\"", "\"")}", ",")
-    DrawnText { x, y, words: between(line, ">", "<") }
-  })
-
+  texts = read_texts(between(svg, "<g id=\"steps\"", "</g>"))
   var rows = List<(Int, Text)>()
   for start in texts.sorted_by(text => (text.x, text.y)) {
     number = start.words.to_int() else continue

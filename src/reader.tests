@@ -127,16 +127,11 @@ fn expect_letters_in_reading_order(solved: [DrawnCell]) {
 
   var lettered = solved.filter(cell => cell.letters != "")
   lettered.sort_with((a, b) => {
-    ((a_x, a_y), (b_x, b_y)) = (middle(a), middle(b))
+    ((a_x, a_y), (b_x, b_y)) = (a.middle(), b.middle())
     if (a_y - b_y).abs() < 0.2 { a_x < b_x } else { a_y < b_y }
   })
 
   expect lettered.map(cell => cell.letters) == names[..lettered.size]
-}
-
-fn middle(cell: DrawnCell) -> (F64, F64) {
-  count = F64(cell.corners.size)
-  (cell.corners.sum(corner => corner.0) / count, cell.corners.sum(corner => corner.1) / count)
 }
 
 fn neighbors_of(cells: [DrawnCell]) -> List<List<Int>> {

@@ -1,0 +1,55 @@
+// Checks that what a page says can be seen on paper.
+import ./pictures { DrawnCell, Frame, read_cells, read_prose }
+
+// An A4 page, less the 5 mm at each edge that a printer may not reach.
+const printable = Frame { left: 20.0, top: 20.0, right: 820.0, bottom: 1168.0 }
+
+pub fn expect_legible(svg: Str) {
+  expect svg.contains(`width="210mm" height="297mm" viewBox="0 0 840 1188"`)
+
+  cells = read_cells(svg, "board")
+  corners = cells.flat_map(cell => cell.corners)
+  expect corners.all(corner => printable.holds(corner))
+  for text in read_prose(svg) {
+    expect printable.holds((text.x, text.y))
+
+    // A line of prose is above the board or below it.
+    expect corners.all(((_, y)) => y > text.y + 5.0) or corners.all(((_, y)) => y < text.y - 15.0)
+  }
+
+  for cell in cells {
+    if cell.corners.size == 4 { expect is_square(cell) }
+    expect is_pale(cell.fill)
+    if cell.label_color is some(color) { expect is_pale(color) == cell.has_truffle }
+  }
+}
+
+// The key says that the counts are green.
+pub fn expect_green_counts(sheet_svg: Str, key_svg: Str) {
+  (printed, solved) = (read_cells(sheet_svg, "board"), read_cells(key_svg, "board"))
+  is_count = printed.map(cell => not cell.labels.is_empty())
+  expect printed.map(cell => is_green(cell.fill)) == is_count
+  expect solved.map(cell => is_green(cell.fill)) == is_count
+}
+
+// Each corner is rounded to a tenth of a unit, so a length may be off by 0.15.
+fn is_square(cell: DrawnCell) -> Bool {
+  [0, 1, 2, 3].all(at => (span(cell, at, 1) - span(cell, at, 2) / F64(2).sqrt()).abs() < 0.3)
+}
+
+// The distance from a corner to the one that's so many further round.
+fn span(cell: DrawnCell, at: Int, further: Int) -> F64 {
+  (from, to) = (cell.corners[at], cell.corners[(at + further) % cell.corners.size])
+  (to.0 - from.0).hypot(to.1 - from.1)
+}
+
+fn channels(color: Str) -> List<Int> {
+  [1, 3, 5].map(at => Int(color[at..at + 2].parse_digits(16) else panic("not a color: {color}")))
+}
+
+fn is_pale(color: Str) -> Bool { channels(color).sum() / 3 >= 128 }
+
+fn is_green(color: Str) -> Bool {
+  [red, green, blue] = channels(color) else panic("a color has three channels")
+  green > max(red, blue)
+}
