@@ -80,3 +80,36 @@ test "a reader can follow the saved key through the printed sheet" with scenario
     follow_key(sheet_svg, read_file("key.svg") else panic("the key is saved"))
   })
 }
+
+// Expects both pages to be those of the recipe, with this command at their feet.
+fn expect_pages(options: Str, recipe: Recipe, command: Str) {
+  puzzle = maker.make(recipe)
+  with_tool(() => {
+    expect run_command("{options} -k key.svg")
+      == CommandResult { stdout: sheet.draw(puzzle.board, puzzle.clues, command) }
+    expect read_file("key.svg") == key_page.draw(puzzle, command)
+  })
+}
+
+test "each option is obeyed, and is named at the foot of both pages" with scenarios {
+  options = "--seed 3 --tiling quilt --size large --ending counts"
+  recipe = Recipe { seed: 3, tiling: :quilt, scale: :large, ending: :counts }
+  expect_pages(options, recipe, "truffles {options}")
+}
+
+test "by default, the seed picks the tiling of a medium puzzle that needs the total"
+    with scenarios {
+  recipe = Recipe { seed: 4, tiling: :quilt, scale: :medium, ending: :total }
+  expect_pages("--seed 4", recipe, "truffles --seed 4 --tiling quilt --size medium --ending total")
+}
+
+test "a key that can't be saved is reported, and the sheet is kept" with scenarios {
+  with_tool(() => {
+    expect run_command("--size small -o sheet.svg -k missing/key.svg") == CommandResult {
+      exit_code: 1,
+      stderr: "truffles: \"missing/key.svg\": no such file or folder\n",
+    }
+
+    expect read_file("sheet.svg") is some(page) and page.contains("Count the Buried Truffles")
+  })
+}

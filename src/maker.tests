@@ -22,6 +22,7 @@ fn expect_good_puzzle(recipe: Recipe) {
   expect reasons[0] is :comparison(_, _)
   expect 3 * reasons.count(reason => reason is :comparison(_, _)) >= reasons.size
   expect not puzzle.clues.counts.has(0)
+  expect puzzle.key.truffle_count() == 3 * puzzle.board.size() / 10
 
   if recipe.ending is :counts {
     expect puzzle.clues.total is none and not reasons.has(:total)

@@ -68,6 +68,11 @@ test "a tiling has all three shapes, no gaps, and the neighbors that it seems to
   expect_sound_tiling(each(Tiling.all).lay(each(Scale.all), edit rng))
 }
 
+test "any seed's tiling is as sound" (tiling: Tiling, scale: Scale, seed: u32) {
+  var rng = random.new(seed)
+  expect_sound_tiling(tiling.lay(scale, edit rng))
+}
+
 test "a board looks the same upside down" (tiling: Tiling, scale: Scale, seed: u32) {
   var rng = random.new(seed)
   positions = tiling.lay(scale, edit rng).map(reading_position)
