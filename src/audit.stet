@@ -83,9 +83,6 @@ pub fn approve(take board: Board, take clues: Clues, take key: Key) -> Puzzle {
     }
 
     invariant every done in 1..step { is_real_if_comparison(board, clues, key, done) }
-    invariant every at in 0..step - 1 {
-      key.reasons[at] is not :total or at == key.reasons.size - 1
-    }
 
     if not is_justified(board, clues, key, step) { fail Flaw.unjustified_step }
     if is_needless_comparison(board, clues, key, step) { fail Flaw.needless_comparison }
@@ -329,12 +326,6 @@ fn is_total_needed(board: Board, clues: Clues, key: Key) -> Bool {
   if not key.uses_total() { return false }
   layouts = endings(key) else return false
   for cell, step in key.steps {
-    invariant every earlier in 0..cell {
-      if key.steps[earlier] == key.reasons.size {
-        counts_leave_in_doubt(board, clues, key, earlier)
-      }
-    }
-
     if step == key.reasons.size and not can_differ(board, clues, key, cell, layouts) {
       return false
     }

@@ -2,8 +2,8 @@
 import ./board { Board }
 import ./puzzles { Clues, Key }
 import ./rules {
-  agrees_before, has_truffle, is_answer, is_open, is_real_if_comparison, leaves_in_doubt,
-  names_given_clues, no_count_helps, numbers_every_cell, obeys_count, shows_count, truffles_around,
+  is_answer, is_open, is_real_if_comparison, leaves_in_doubt, names_given_clues, no_count_helps,
+  numbers_every_cell, obeys_count, shows_count, truffles_around,
 }
 
 // Whether the step compares counts that don't overlap, or does so while a single count would help.
@@ -24,10 +24,6 @@ fn any_count_helps(board: Board, clues: Clues, key: Key, step: Int) -> Bool {
   claim if not result { no_count_helps(board, clues, key, step) }
 
   for count, shown in clues.counts {
-    invariant every earlier in 0..count {
-      if shows_count(clues, earlier) { not helps_alone(board, key, step, earlier) }
-    }
-
     if shown is not none and helps_alone(board, key, step, count) { return true }
   }
 
@@ -76,15 +72,10 @@ proof fn cell_stays_in_doubt(
   change_moves_count(board, key.truffles, cell, not is_truffle, count, board.cells.size)
   if board.are_neighbors(count, cell)
       and open_neighbor(board, key, step, count, not is_truffle) is some(other) {
-    swapped = flipped.with_item_at(other, is_truffle)
     change_moves_count(board, flipped, other, is_truffle, count, board.cells.size)
-    prove agrees_before(key, swapped, step)
-      and obeys_count(board, clues, swapped, count)
-      and has_truffle(swapped, cell) != is_truffle
-  } else {
-    prove agrees_before(key, flipped, step)
-      and obeys_count(board, clues, flipped, count)
-      and has_truffle(flipped, cell) != is_truffle
+
+    // This is the layout that the count can't tell from the key's.
+    prove obeys_count(board, clues, flipped.with_item_at(other, is_truffle), count)
   }
 }
 

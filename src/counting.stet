@@ -3,7 +3,7 @@ import ./board { Board, touching }
 import ./puzzles { Clues, Key }
 import ./rules {
   does_as_told, found_around, has_true_reason, is_answer, names_given_clues, numbers_every_cell,
-  open_around, truffles_around,
+  truffles_around,
 }
 
 // If filling a step's cells as its reason says gives exact counts, then the reason was true.
@@ -12,24 +12,6 @@ pub proof fn reason_is_true(board: Board, clues: Clues, key: Key, step: Int) {
   require 1 <= step <= key.reasons.size
   require does_as_told(board, key, step), names_given_clues(clues, key.reasons[step - 1])
   claim has_true_reason(board, clues, key, step)
-
-  reason_adds_up(board, key, step, board.cells.size)
-}
-
-proof fn reason_adds_up(board: Board, key: Key, step: Int, limit: Int) {
-  require 0 <= limit <= key.steps.size, 1 <= step <= key.reasons.size
-  require does_as_told(board, key, step)
-  claim match key.reasons[step - 1] {
-    :satisfied(count) => hidden_around(board, key, step, count, limit) == 0
-    :crowded(count) => hidden_around(board, key, step, count, limit)
-      == open_around(board, key, step, count, none, limit)
-    :comparison(more, fewer) => hidden_around(board, key, step, more, limit)
-        - hidden_around(board, key, step, fewer, limit)
-      == open_around(board, key, step, more, fewer, limit)
-    :total => true
-  }
-
-  if limit > 0 { reason_adds_up(board, key, step, limit - 1) }
 }
 
 // The neighboring truffles that are yet to be found, among the first `limit` cells.
