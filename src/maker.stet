@@ -26,6 +26,9 @@ pub fn make(recipe: Recipe) -> Puzzle {
     3 * result.key.reasons.count(reason => reason is :comparison(_, _)) >= result.key.reasons.size
   }
 
+  // No count is a 0.
+  claim if succeeds { not result.clues.counts.has(0) }
+
   // It has a total just if the editor asked for one.
   claim if succeeds {
     (result.clues.total is not none) == (recipe.ending is :total)
@@ -121,6 +124,8 @@ fn score(board: Board, draft: Draft) -> Int {
 
 // A giveaway is a count that decides its neighbors before any work is done, such as a 0.
 fn giveaway_count(board: Board, clues: Clues) -> Int {
+  claim if result == 0 { not clues.counts.has(0) }
+
   var giveaways = 0
   for cell, count in clues.counts {
     shown = count else continue

@@ -11,7 +11,9 @@ pub fn expect_legible(svg: Str) {
   corners = cells.flat_map(cell => cell.corners)
   expect corners.all(corner => printable.holds(corner))
   for text in read_prose(svg) {
+    // Even if it's centered and in small print, a line reaches this far to the right.
     expect printable.holds((text.x, text.y))
+    expect printable.holds((text.x + 2.0 * F64(text.words.size), text.y))
 
     // A line of prose is above the board or below it.
     expect corners.all(((_, y)) => y > text.y + 5.0) or corners.all(((_, y)) => y < text.y - 15.0)
