@@ -14,7 +14,8 @@
 2. No numbered cell holds a truffle.
 3. What's printed on the sheet allows exactly one answer.
 4. I can follow the key without guessing: each cell follows from the clues that its step names, and
-   from cells with lower numbers.
+   from cells with lower numbers. Each sentence is true when I get to it, and decides just the cells
+   that bear its number.
 5. The total is printed only if I need it, and I need it only for the last step.
 6. I get ahead by comparing overlapping neighborhoods, and not just by reading one count at a time.
 7. Every board mixes squares, triangles and octagons, and cells that look as if they touch do touch.

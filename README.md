@@ -34,12 +34,28 @@ and nothing is printed if that fails. It's **proved** that in any puzzle that pa
 - The clues allow exactly one answer.
 - The key decides every cell, and each step follows from the earlier steps and the counts that it
   names. Only the last step may use the total, together with any of the counts.
-- If the total is given, the counts alone would allow another answer.
+- Each step's reason is true when the reader gets to it, and the step has just the cells that the
+  reason decides. A count that has all its truffles empties its open neighbors, and one that needs
+  them all fills them. A comparison fills the open cells that only one count touches, and
+  empties those that only the other touches, when the first needs just that many more truffles.
+- Two counts are compared only if they share an open cell, and no count would decide any cell by itself.
+- The total is given just when the last step uses it. That step has six cells at most, and the counts
+  alone would leave each of them in doubt.
 
-Those proofs take two cells to be neighbors if they have a corner in common. These are **only tested**:
+It's also proved that the key's arithmetic is right: what a count needs, and what the total leaves, is
+the printed number less the truffles found so far. Putting those numbers in sentences is only tested.
 
-- That this is the same as touching on the page, and that boards have all three shapes and no gaps.
-- That the pages show the audited puzzle, that the key words its reasons correctly, and that the
-  pictures of neighbors are right.
-- That the search finds a puzzle at all, and that it passes the audit.
-- The opening comparison and the share of comparisons, which the search also checks on every run.
+The search **checks on every run** that a puzzle opens with a comparison, that at least a third of its
+steps are comparisons, that no count is 0, and that it ends as `--ending` asked. It's proved that both
+pages are drawn from one puzzle, which has passed those checks and the audit.
+
+The proofs take two cells to be neighbors if they have a corner in common, and they stop short of the
+SVG. These are **only tested**:
+
+- That a common corner is the same as touching on the page, and that boards have all three shapes
+  and no gaps.
+- That the pages show the audited puzzle, with the right letters and sentences. For that, a reader
+  (src/reader.tests) is given just the two pages, and solves the sheet by taking the key at its word.
+- That the pictures of neighbors are right, and that the pages are legible. Text widths aren't measured.
+- That the search finds a puzzle at all, and that the audit accepts it.
+- That three cells in ten hold a truffle, and that each of the total's cells touches a count.
