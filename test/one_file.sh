@@ -5,13 +5,47 @@ set -eu
 
 recipe='--seed 1 --size small'
 "$PROGRAM" $recipe -o true-sheet.svg -k true-key.svg
+ln -s a link-to-a
+
+# The file that's reached by a name, when standard output goes to $printed.
+file_of() {
+  case $1 in
+    '' | /dev/stdout) echo "$printed" ;;
+    link-to-a) echo a ;;
+    *) echo "$1" ;;
+  esac
+}
+
+# The sheet is always whole. Either the key is whole too, or the command says that it had no place.
+is_right() {
+  cmp -s "$(file_of "$out")" true-sheet.svg || return 1
+  if [ "$(file_of "$out")" = "$(file_of "$key")" ]; then
+    [ "$code" = 2 ] && grep -q 'one file' errors
+  else
+    [ "$code" = 0 ] && [ ! -s errors ] && cmp -s "$(file_of "$key")" true-key.svg
+  fi
+}
 
 failed=0
-complain() { echo "$1"; failed=1; }
+for out in '' a link-to-a /dev/stdout; do
+  for key in a link-to-a b /dev/stdout; do
+    for printed in a b c piped; do
+      rm -f a b c piped
+      code=0
+      set -- $recipe ${out:+-o "$out"} -k "$key"
+      if [ $printed = piped ]; then
+        { "$PROGRAM" "$@" 2> errors || code=$?; echo $code > code; } | cat > piped
+        code=$(cat code)
+      else
+        "$PROGRAM" "$@" > $printed 2> errors || code=$?
+      fi
 
-# The key mustn't replace a sheet that was printed.
-code=0
-"$PROGRAM" $recipe -k page.svg > page.svg 2> errors || code=$?
-[ $code = 2 ] && cmp -s page.svg true-sheet.svg || complain "-k page.svg > page.svg: exit code $code"
+      if ! is_right; then
+        echo "$* > $printed: exit code $code, or a page is lost"
+        failed=1
+      fi
+    done
+  done
+done
 
 exit $failed
