@@ -28,5 +28,7 @@
 - A board looks the same upside down. Its truffles and counts have no symmetry.
 - The truffles in the pictures of neighbors are made up, and say nothing about the answer.
 - The key names the counts by letters in reading order, leaving out I and O.
-- The sheet is written before the key. If both options name one file, it keeps the sheet.
+- The sheet is written before the key. If both would go to one file, even through standard output, it
+  keeps the sheet, and that counts as a mistake in the options.
 - The exit code is 2 for a mistake in the options, and 1 if a file can't be saved or the search gives up.
+  If the sheet is printed to a pipe that has closed, it's 141, and the key isn't saved.

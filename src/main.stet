@@ -52,12 +52,19 @@ fn command_for(recipe: Recipe) -> Text {
 type SameFile {}
 
 fn save(puzzle: Puzzle, caption: Str, sheet_file: Path?, key_file: Path?) {
+  // A save makes a missing file, but also parts an old one from any stream that's open on it. So
+  // the names are compared both before and after. A bad name is reported when its turn comes.
+  was_one_file = is_one_file(sheet_file, key_file) catch _ { false }
   io.save_or_print(sheet_file, add => add(sheet.draw(puzzle.board, puzzle.clues, caption)))
-  key_path = key_file else return
+  if was_one_file or is_one_file(sheet_file, key_file) { fail SameFile {} }
 
-  // Two names can only be compared once the file exists.
-  if sheet_file is some(sheet_path) and io.is_same_file(sheet_path, key_path) { fail SameFile {} }
+  key_path = key_file else return
   io.save_or_print(key_path, add => add(key_page.draw(puzzle, caption)))
+}
+
+// A sheet that's printed goes to a file too, if the shell sends it there.
+fn is_one_file(sheet_file: Path?, key_file: Path?) -> Bool {
+  key_file is some(key_path) and io.is_same_file(sheet_file else "/dev/stdout", key_path)
 }
 
 fn main() -> u8 {
@@ -70,7 +77,7 @@ fn main() -> u8 {
   save(puzzle, command_for(recipe), options.out?.path(), options.key?.path()) catch e {
     return match e {
       SameFile(_) =>
-        io.report(2, "truffles: --out and --key are one file, so only the sheet was saved")
+        io.report(2, "truffles: the sheet and the key go to one file, so only the sheet was saved")
       io.Error(reason) => io.report(1, "truffles: {reason}")
     }
   }
