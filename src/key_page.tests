@@ -1,13 +1,16 @@
 import ./fixtures { clues_of, grid }
 import ./maker { Recipe }
-import ./pictures { read_cells }
+import ./pictures { read_cells, read_prose }
 import ./solver
 
-fn explanations(columns: Int, rows: Int, clues: Clues) -> List<Text> {
+fn grid_puzzle(columns: Int, rows: Int, clues: Clues) -> Puzzle {
   board = grid(columns, rows)
-  key = solver.solve(board, clues) else panic("it's solved")
-  puzzle = audit.approve(board, clues, key)
-  List.filled_by(key.reasons.size, at => explain(puzzle, at + 1))
+  audit.approve(board, clues, solver.solve(board, clues) else panic("it's solved"))
+}
+
+fn explanations(columns: Int, rows: Int, clues: Clues) -> List<Text> {
+  puzzle = grid_puzzle(columns, rows, clues)
+  List.filled_by(puzzle.key.reasons.size, at => explain(puzzle, at + 1))
 }
 
 test "each kind of step is put in words" {
@@ -16,6 +19,12 @@ test "each kind of step is put in words" {
   expect explanations(3, 2, clues_of("111 ..."))[0] == "B needs no more than A."
   expect explanations(5, 1, clues_of(".1.1.", total: 2))
     == ["The total leaves 2 for these 3 cells."]
+}
+
+// "B needs 1 more than A" fills B's own cell, but "B needs no more than A" empties it.
+test "the page says which side of a comparison gets the truffles" {
+  prose = read_prose(draw(grid_puzzle(3, 2, clues_of(each("121 ...", "111 ..."))), ""))
+  expect prose.any(line => line.words.contains("truffles if that count needs more"))
 }
 
 test "the counts' names skip I and O, and go on after Z" {
