@@ -1,10 +1,35 @@
 // Works through a printed sheet with its printed key, as a reader would. It sees only the two
 // pages, and takes each sentence at its word, so it must share no code with the program.
-import ./pictures { DrawnCell, read_cells, read_steps, read_total }
+import ./pictures { DrawnCell, read_cells, read_prose, read_steps, read_total }
+
+// All that the reader below knows before it starts. A person has to learn it from the pages.
+const sheet_teaches: List<Text> = [
+  "Each number counts the truffles in the neighboring cells.",
+  "A cell holds one truffle at most, and a numbered cell holds none.",
+  "Neighbors share a side, or even just a corner.",
+  "only the truffles in shaded cells are counted",
+]
+
+const key_teaches: List<Text> = [
+  "The cells are numbered in the order they can be decided, and the dark ones hold truffles.",
+  "The counts are green, and have letters.",
+  "What a count needs is the truffles that it still lacks.",
+  "open (undecided) cells",
+  "cells that touch just one of them. Those hold truffles if that count needs more than the other,"
+    + " and otherwise they are empty.",
+]
+
+fn expect_to_learn(svg: Str, lessons: [Text]) {
+  prose = read_prose(svg).map(line => line.words).join(" ")
+  expect lessons.filter(lesson => not prose.contains(lesson)) == []
+}
 
 // Expects each sentence to be true when it's reached, and to decide just the cells that bear its
 // number, in the way that the key draws them.
 pub fn follow_key(sheet_svg: Str, key_svg: Str) {
+  expect_to_learn(sheet_svg, sheet_teaches)
+  expect_to_learn(key_svg, key_teaches)
+
   (printed, solved) = (read_cells(sheet_svg, "board"), read_cells(key_svg, "board"))
   expect solved.map(cell => cell.corners.size) == printed.map(cell => cell.corners.size)
   expect neighbors_of(solved) == neighbors_of(printed)
