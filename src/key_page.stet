@@ -11,7 +11,7 @@ import ./rules { found_in_all, needs, shows_count }
 
 const columns = 3
 const row_height = 15.0
-const board_top = 166.0
+const board_top = 183.0
 const step_color = "#a8431c"
 
 const alphabet = "ABCDEFGHJKLMNPQRSTUVWXYZ"  // Beside a count, I and O would look like digits.
@@ -19,13 +19,14 @@ const alphabet = "ABCDEFGHJKLMNPQRSTUVWXYZ"  // Beside a count, I and O would lo
 const guide: List<Text> = [
   "The cells are numbered in the order they can be decided, and the dark ones hold truffles.",
   "The counts are green, and have letters. What a count needs is the truffles that it still lacks.",
-  "Comparing two counts decides the open cells that touch just one of them.",
+  "To compare two counts, look at the open (undecided) cells that touch just one of them.",
+  "Those hold truffles if that count needs more than the other, and otherwise they are empty.",
 ]
 
 pub fn draw(puzzle: Puzzle, caption: Str) -> Text {
-  // The board gets whatever room the list leaves.
+  // The list's last row sits on the margin, and the board gets whatever room is left.
   rows = puzzle.key.reasons.size.ceil_div(columns)
-  list_top = page_height - margin - row_height * F64(rows)
+  list_top = page_height - margin - row_height * F64(rows - 1)
   area = Area {
     left: margin,
     top: board_top,
