@@ -3,11 +3,17 @@
 pub data DrawnCell {
   corners: List<(F64, F64)>,
   fill: Text,
+  line_color: Text,
+  line_width: F64,
   labels: List<Text> = [],
   letters: Text = "",  // what the key writes beside a count
-  label_color: Text? = none,
+  print: Print? = none,
   has_truffle: Bool = false,
+  truffle_color: Text? = none,
 }
+
+// How a cell's label is set. (x, y) is the middle of its baseline.
+pub data Print { x: F64, y: F64, size: F64, letter_size: F64?, color: Text }
 
 pub fn DrawnCell.touches(self, other: DrawnCell) -> Bool {
   @corners != other.corners and @corners.any(corner => other.corners.has(corner))
@@ -18,7 +24,7 @@ pub fn DrawnCell.middle(self) -> (F64, F64) {
   (@corners.sum(corner => corner.0) / count, @corners.sum(corner => corner.1) / count)
 }
 
-fn DrawnCell.holds(self, point: (F64, F64)) -> Bool {
+pub fn DrawnCell.holds(self, point: (F64, F64)) -> Bool {
   for at, from in @corners {
     to = @corners[(at + 1) % @corners.size]
     if (to.0 - from.0) * (point.1 - from.1) <= (to.1 - from.1) * (point.0 - from.0) { return false }
@@ -44,20 +50,36 @@ pub fn read_cells(svg: Str, id: Str) -> List<DrawnCell> {
   for line in between(svg, "<g id=\"{id}\">", "</g>").cut_text("</svg>").0.lines() {
     if line.starts_with("<polygon") {
       corners = between(line, "points=\"", "\"").words().map(pair => point(pair, ","))
-      cells.push(DrawnCell { corners, fill: between(line, "fill=\"", "\"") })
+      cells.push(DrawnCell {
+        corners,
+        fill: between(line, "fill=\"", "\""),
+        line_color: between(line, "stroke=\"", "\""),
+        line_width: length(line, "stroke-width"),
+      })
     } else if line.starts_with("<text") {
       at = find_cell(cells, point(between(line, " x=\"", "\" font"), "\" y=\""))
       cells[at].labels.push(between(line, ">", "<"))
-      cells[at].label_color = between(line, "fill=\"", "\"")
+      cells[at].print = read_print(line)
       if line.cut_text("<tspan").1 is some(span) { cells[at].letters = between(span, ">", "<") }
     } else if line.contains("class=\"truffle\"") {
       at = find_cell(cells, point(between(line, "d=\"M", "A"), " "))
       cells[at].has_truffle = true
+      cells[at].truffle_color = between(line, "fill=\"", "\"")
       cells[at].labels.clear()  // It covers whatever was written before it.
     }
   }
 
   cells
+}
+
+fn read_print(element: Str) -> Print {
+  Print {
+    x: length(element, "x"),
+    y: length(element, "y"),
+    size: length(element, "font-size"),
+    letter_size: element.cut_text("<tspan").1.map(span => length(span, "font-size")),
+    color: between(element, "fill=\"", "\""),
+  }
 }
 
 fn find_cell(cells: [DrawnCell], place: (F64, F64)) -> Int {
@@ -101,12 +123,11 @@ pub fn Frame.holds(self, place: (F64, F64)) -> Bool {
 pub fn read_frame(svg: Str, id: Str) -> Frame {
   element = between(svg, "<g id=\"{id}\">\n<svg", ">")
   (left, top) = (length(element, "x"), length(element, "y"))
-  Frame {
-    left,
-    top,
-    right: left + length(element, "width"),
-    bottom: top + length(element, "height"),
-  }
+  (width, height) = (length(element, "width"), length(element, "height"))
+
+  // Any other view would move what's inside away from where its coordinates say.
+  expect between(element, "viewBox=\"", "\"") == "{left} {top} {width} {height}"
+  Frame { left, top, right: left + width, bottom: top + height }
 }
 
 // Returns the rows of the key's list, each as its number and the sentence beside it. They come in

@@ -1,8 +1,11 @@
 // Checks that what a page says can be seen on paper.
-import ./pictures { DrawnCell, Frame, read_cells, read_prose }
+import ./pictures { DrawnCell, Frame, Print, read_cells, read_prose }
 
 // An A4 page, less the 5 mm at each edge that a printer may not reach.
 const printable = Frame { left: 20.0, top: 20.0, right: 820.0, bottom: 1168.0 }
+
+// In the page's units, 1.5 mm. The letters on a large rosette's key come close to it.
+const smallest_print = 6.0
 
 pub fn expect_legible(svg: Str) {
   expect svg.contains(`width="210mm" height="297mm" viewBox="0 0 840 1188"`)
@@ -21,8 +24,21 @@ pub fn expect_legible(svg: Str) {
 
   for cell in cells {
     if cell.corners.size == 4 { expect is_square(cell) }
-    expect is_pale(cell.fill)
-    if cell.label_color is some(color) { expect is_pale(color) == cell.has_truffle }
+    expect is_pale(cell.fill) and not is_pale(cell.line_color) and cell.line_width >= 1.0
+    if cell.truffle_color is some(color) { expect not is_pale(color) }
+    if cell.print is some(print) { expect_legible_label(cell, print) }
+  }
+}
+
+fn expect_legible_label(cell: DrawnCell, print: Print) {
+  expect is_pale(print.color) == cell.has_truffle
+  expect (print.letter_size else print.size) >= smallest_print
+
+  // In Helvetica, a digit is 0.56 of its size wide and 0.7 high, and most capitals are 0.7 wide.
+  letters_width = 0.7 * (print.letter_size else 0.0) * F64(cell.letters.size)
+  reach = (0.56 * print.size * F64(cell.labels[0].size) + letters_width) / 2.0
+  for x in [print.x - reach, print.x + reach] {
+    expect cell.holds((x, print.y)) and cell.holds((x, print.y - 0.7 * print.size))
   }
 }
 
