@@ -22,6 +22,12 @@ test "the command at the foot of a random sheet makes it again" with scenarios {
   })
 }
 
+test "each run without a seed makes a new puzzle" with scenarios {
+  with_tool(() => {
+    expect run_command("--size small").stdout != run_command("--size small").stdout
+  })
+}
+
 test "the total is printed unless the counts are enough" with scenarios {
   with_tool(() => {
     small = "--seed 1 --size small --tiling rosette"
