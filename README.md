@@ -46,8 +46,9 @@ It's also proved that the key's arithmetic is right: what a count needs, and wha
 the printed number less the truffles found so far. Putting those numbers in sentences is only tested.
 
 The search **checks on every run** that a puzzle opens with a comparison, that at least a third of its
-steps are comparisons, that no count is 0, and that it ends as `--ending` asked. It's proved that both
-pages are drawn from one puzzle, which has passed those checks and the audit.
+steps are comparisons, that no count is 0, that it ends as `--ending` asked, and that each of the total's
+cells touches a count. It's proved that both pages are drawn from one puzzle, which has passed those
+checks and the audit.
 
 The proofs take two cells to be neighbors if they have a corner in common, and they stop short of the
 SVG. These are **only tested**:
@@ -58,4 +59,4 @@ SVG. These are **only tested**:
   (src/reader.tests) is given just the two pages, and solves the sheet by taking the key at its word.
 - That the pictures of neighbors are right, and that the pages are legible. Text widths aren't measured.
 - That the search finds a puzzle at all, and that the audit accepts it.
-- That three cells in ten hold a truffle, and that each of the total's cells touches a count.
+- That three cells in ten hold a truffle.

@@ -4,6 +4,7 @@ import random { Rng }
 import ./audit { Puzzle }
 import ./board { Board }
 import ./puzzles { Clues, Key }
+import ./rules { last_cells_touch_counts }
 import ./solver
 import ./tilings { Scale, Tiling }
 
@@ -32,6 +33,11 @@ pub fn make(recipe: Recipe) -> Puzzle {
   // It has a total just if the editor asked for one.
   claim if succeeds {
     (result.clues.total is not none) == (recipe.ending is :total)
+  }
+
+  // The total is never needed just because a cell is out of every count's reach.
+  claim if succeeds and recipe.ending is :total {
+    last_cells_touch_counts(result.board, result.clues, result.key)
   }
 
   var rng = random.new(recipe.seed)
@@ -139,9 +145,11 @@ fn giveaway_count(board: Board, clues: Clues) -> Int {
 // It's too easy to need the total by leaving a cell out of every count's reach. In a good ending,
 // the reader has to weigh the total against the counts.
 fn ends_well_on_total(board: Board, draft: Draft) -> Bool {
+  claim if result { last_cells_touch_counts(board, draft.clues, draft.key) }
+
   draft.key.uses_total()
     and draft.key.cells_of(draft.key.reasons.size)
-      .all(cell => board.neighbors[cell].any(near => draft.spots[near] is :numbered))
+      .all(cell => board.neighbors[cell].any(near => draft.clues.counts[near] is not none))
 }
 
 fn is_worth_printing(board: Board, draft: Draft, ending: Ending) -> Bool {

@@ -215,3 +215,14 @@ pub spec fn is_real_if_comparison(board: Board, clues: Clues, key: Key, step: In
     true
   }
 }
+
+// Each cell of the last step has a neighbor that shows a count.
+pub spec fn last_cells_touch_counts(board: Board, clues: Clues, key: Key) -> Bool {
+  every cell in 0..key.steps.size {
+    if key.steps[cell] == key.reasons.size {
+      any near in 0..board.cells.size {
+        board.are_neighbors(cell, near) and shows_count(clues, near)
+      }
+    }
+  }
+}
