@@ -7,7 +7,14 @@
 - **What does "needs it" mean?** Here it's the strict reading: without the total, more than one
   answer would fit all the counts.
 - **Does each cell get its own number in the key?** Here cells that are decided by the same piece of
-  reasoning share a number, since none of them comes before the others.
+  reasoning share a number, since none of them comes before the others. Where two pieces are
+  possible at once, the key takes one first. It could instead give both the same number.
+- **Should every picture of neighbors show a truffle that isn't counted?** Here it has one only if that
+  fits its frame, which on a rosette the square's never does. Zooming out would make room.
+- **Should the readers' sheet carry the command that makes it?** Here it does, so anyone who has the
+  program can make the key. It could be on the key alone.
+- **How small may the key's print be?** On a large rosette, the letters in triangles are about 5 points.
+  Larger ones would need the list of steps to go on a page of its own.
 
 ## Rules that must always hold
 1. Every count is exact, under the meaning of neighbor that the sheet pictures.
@@ -27,7 +34,8 @@
 - The key compares two counts only when no single count would help.
 - A board looks the same upside down. Its truffles and counts have no symmetry.
 - The truffles in the pictures of neighbors are made up, and say nothing about the answer.
-- The key names the counts by letters in reading order, leaving out I and O.
+- The key names the counts by letters, leaving out I and O. They're in the reading order of the cells'
+  middles, so a triangle may come before a square that's to its left.
 - The sheet is written before the key. If both would go to one file, even through standard output, it
   keeps the sheet, and that counts as a mistake in the options.
 - The exit code is 2 for a mistake in the options, and 1 if a file can't be saved or the search gives up.

@@ -19,7 +19,7 @@ steps are comparisons. By default, its last few cells need the total.
 | Option | |
 |-|-|
 | `-o`, `--out FILE` | Saves the sheet, which is otherwise printed. |
-| `-k`, `--key FILE` | Saves the key too. |
+| `-k`, `--key FILE` | Saves the key too, in another file. |
 | `--seed N` | From 0 to 4294967295, and random by default. The foot of each page has the command that makes it again. |
 | `--tiling` | `rosette` rings each octagon with squares and triangles. `quilt` cuts up some octagons of a tiled floor. `meadow` scatters octagons over a grid. The last two differ with the seed, which also picks the tiling by default. |
 | `--size` | `small` (about 65 cells), `medium` (about 115, the default) or `large` (150 to 210, which can take a few seconds). |
@@ -57,6 +57,8 @@ SVG. These are **only tested**:
   and no gaps.
 - That the pages show the audited puzzle, with the right letters and sentences. For that, a reader
   (src/reader.tests) is given just the two pages, and solves the sheet by taking the key at its word.
-- That the pictures of neighbors are right, and that the pages are legible. Text widths aren't measured.
+- That the pictures of neighbors are right, and that the pages are legible. Text widths are estimated,
+  and not measured in a real font.
+- That the options are obeyed, and that the key never goes to the sheet's file.
 - That the search finds a puzzle at all, and that the audit accepts it.
 - That three cells in ten hold a truffle.
