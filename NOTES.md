@@ -1,18 +1,6 @@
 # Notes
 
 ## Open questions about the spec
-- **Does every puzzle end on the total?** The spec says both that the total comes in at the very end,
-  and that it's given only when it's needed. Here a puzzle is built to need it, unless the editor
-  asks for one that doesn't, and then it isn't printed.
-- **What does "needs it" mean?** Here it's the strict reading: without the total, more than one
-  answer would fit all the counts.
-- **Does each cell get its own number in the key?** Here cells that are decided by the same piece of
-  reasoning share a number, since none of them comes before the others. Where two pieces are
-  possible at once, the key takes one first. It could instead give both the same number.
-- **Should every picture of neighbors show a truffle that isn't counted?** Here it has one only if that
-  fits its frame, which on a rosette the square's never does. Zooming out would make room.
-- **Should the readers' sheet carry the command that makes it?** Here it does, so anyone who has the
-  program can make the key. It could be on the key alone.
 - **How small may the key's print be?** On a large rosette, the letters in triangles are about 5 points.
   Larger ones would need the list of steps to go on a page of its own.
 
@@ -26,8 +14,15 @@
 5. The total is printed only if I need it, and I need it only for the last step.
 6. I get ahead by comparing overlapping neighborhoods, and not just by reading one count at a time.
 7. Every board mixes squares, triangles and octagons, and cells that look as if they touch do touch.
+8. The same options and seed give the same board, counts, answer and order of steps as they always have.
 
 ## Other rules
+- A puzzle ends on the total unless `--ending counts` is given.
+- A puzzle needs the total if the counts alone allow another answer.
+- The cells of one step share a number, and two steps never do, even if both are possible at once.
+- One uncounted truffle somewhere in a sheet's pictures of neighbors is enough.
+- The sheet's foot says just "Puzzle 7", where 7 is the seed, whether it was given or drawn. The command
+  appears nowhere in the sheet's file. The key's foot says "Puzzle 7" too, and then the whole command.
 - Three cells in ten hold a truffle, rounded down.
 - No count decides anything by itself at the start, so there's never a 0.
 - The total decides at most six cells. Each of them touches a count, and none could be decided without it.
