@@ -25,6 +25,9 @@ steps are comparisons. By default, its last few cells need the total.
 | `--size` | `small` (about 65 cells), `medium` (about 115, the default) or `large` (150 to 210, which can take a few seconds). |
 | `--ending` | `total` (the default), or `counts` for a puzzle that doesn't need the total and doesn't print it. |
 
+If both pages would go to one file, the command keeps the sheet and reports the mistake. But it can't
+see where a pipe leads, so `truffles -k a.svg | tee a.svg` can't be detected, and loses the sheet.
+
 ## What's proved, and what's tested
 
 The search for a puzzle isn't proved. Its result goes through an audit (src/audit.stet) on every run,
@@ -59,6 +62,6 @@ SVG. These are **only tested**:
   (src/reader.tests) is given just the two pages, and solves the sheet by taking the key at its word.
 - That the pictures of neighbors are right, and that the pages are legible. Text widths are estimated,
   and not measured in a real font.
-- That the options are obeyed, and that the key never goes to the sheet's file.
+- That the options are obeyed, and that the key never goes to the sheet's file, except through a pipe.
 - That the search finds a puzzle at all, and that the audit accepts it.
 - That three cells in ten hold a truffle.
