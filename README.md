@@ -20,7 +20,7 @@ steps are comparisons. By default, its last few cells need the total.
 |-|-|
 | `-o`, `--out FILE` | Saves the sheet, which is otherwise printed. |
 | `-k`, `--key FILE` | Saves the key too, in another file. |
-| `--seed N` | From 0 to 4294967295, and random by default. The foot of each page has the command that makes it again. |
+| `--seed N` | From 0 to 4294967295, and random by default. The foot of each page gives it, as in "Puzzle 7". The key's also has the command that makes the puzzle again. |
 | `--tiling` | `rosette` rings each octagon with squares and triangles. `quilt` cuts up some octagons of a tiled floor. `meadow` scatters octagons over a grid. The last two differ with the seed, which also picks the tiling by default. |
 | `--size` | `small` (about 65 cells), `medium` (about 115, the default) or `large` (150 to 210, which can take a few seconds). |
 | `--ending` | `total` (the default), or `counts` for a puzzle that doesn't need the total and doesn't print it. |

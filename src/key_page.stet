@@ -23,7 +23,7 @@ const guide: List<Text> = [
   "Those hold truffles if that count needs more than the other, and otherwise they are empty.",
 ]
 
-pub fn draw(puzzle: Puzzle, caption: Str) -> Text {
+pub fn draw(puzzle: Puzzle, seed: u32, command: Str) -> Text {
   // The list's last row sits on the margin, and the board gets whatever room is left.
   rows = puzzle.key.reasons.size.ceil_div(columns)
   list_top = page_height - margin - row_height * F64(rows - 1)
@@ -48,7 +48,7 @@ pub fn draw(puzzle: Puzzle, caption: Str) -> Text {
 
   body.add(solved_board(puzzle, area))
   body.add(step_list(puzzle, list_top, rows))
-  drawing.page("Key to the Buried Truffles", caption, body)
+  drawing.page("Key to the Buried Truffles", "Puzzle {seed}: {command}", body)
 }
 
 fn solved_board(puzzle: Puzzle, area: Area) -> Html {

@@ -23,7 +23,7 @@ test "each kind of step is put in words" {
 
 // "B needs 1 more than A" fills B's own cell, but "B needs no more than A" empties it.
 test "the page says which side of a comparison gets the truffles" {
-  prose = read_prose(draw(grid_puzzle(3, 2, clues_of(each("121 ...", "111 ..."))), ""))
+  prose = read_prose(draw(grid_puzzle(3, 2, clues_of(each("121 ...", "111 ..."))), 0, ""))
   expect prose.any(line => line.words.contains("truffles if that count needs more"))
 }
 
@@ -33,7 +33,7 @@ test "the counts' names skip I and O, and go on after Z" {
 
 test "each cell shows its step, and each step is listed" {
   puzzle = maker.make(Recipe { tiling: :quilt, scale: :small, ending: :total, seed: 1 })
-  svg = draw(puzzle, "")
+  svg = draw(puzzle, 0, "")
   cells = read_cells(svg, "board")
   expect cells.map(cell => cell.has_truffle) == puzzle.key.truffles
   for at, cell in cells {

@@ -11,7 +11,7 @@ test "each example shades the cells that touch, and counts their truffles" (
 ) {
   var rng = random.new(seed)
   board = Board(tiling.lay(scale, edit rng))
-  svg = sheet.draw(board, Clues { counts: List.filled(board.size(), none) }, "")
+  svg = sheet.draw(board, Clues { counts: List.filled(board.size(), none) }, seed)
   for shape in Shape.all {
     cells = read_cells(svg, shape.name)
     [center] = cells.filter(cell => not cell.labels.is_empty()) else panic("one cell has a count")

@@ -12,7 +12,7 @@ claim before sheet.draw(board, clues, _) {
   any maker.make(_) returned made { board.cells == made.board.cells and clues == made.clues }
 }
 
-claim before key_page.draw(puzzle, _) {
+claim before key_page.draw(puzzle, _, _) {
   any maker.make(_) returned made { identical(puzzle, made) }
 }
 
@@ -51,15 +51,15 @@ fn command_for(recipe: Recipe) -> Text {
 
 type SameFile {}
 
-fn save(puzzle: Puzzle, caption: Str, sheet_file: Path?, key_file: Path?) {
+fn save(puzzle: Puzzle, recipe: Recipe, sheet_file: Path?, key_file: Path?) {
   // A save makes a missing file, but also parts an old one from any stream that's open on it. So
   // the names are compared both before and after. A bad name is reported when its turn comes.
   was_one_file = is_one_file(sheet_file, key_file) catch _ { false }
-  io.save_or_print(sheet_file, add => add(sheet.draw(puzzle.board, puzzle.clues, caption)))
+  io.save_or_print(sheet_file, add => add(sheet.draw(puzzle.board, puzzle.clues, recipe.seed)))
   if was_one_file or is_one_file(sheet_file, key_file) { fail SameFile {} }
 
   key_path = key_file else return
-  io.save_or_print(key_path, add => add(key_page.draw(puzzle, caption)))
+  io.save_or_print(key_path, add => add(key_page.draw(puzzle, recipe.seed, command_for(recipe))))
 }
 
 // A sheet that's printed goes to a file too, if the shell sends it there.
@@ -74,7 +74,7 @@ fn main() -> u8 {
     return io.report(1, "truffles: seed {recipe.seed} gave no good puzzle, so try another")
   }
 
-  save(puzzle, command_for(recipe), options.out?.path(), options.key?.path()) catch e {
+  save(puzzle, recipe, options.out?.path(), options.key?.path()) catch e {
     return match e {
       SameFile(_) =>
         io.report(2, "truffles: the sheet and the key go to one file, so only the sheet was saved")

@@ -1,6 +1,6 @@
 // These tests run the real main on a simulated machine.
 import server/scenarios { CommandResult, read_file, run_command }
-import ./pictures { read_cells }
+import ./pictures { read_cells, read_foot }
 import ./reader { follow_key }
 
 fn with_tool(scene: fn()) { scenarios.run(main, autostart: false, scene) }
@@ -14,11 +14,23 @@ test "it prints the sheet, or saves the same one" with scenarios {
   })
 }
 
-test "the command at the foot of a random sheet makes it again" with scenarios {
+test "the key's foot names a random sheet, and has the command that makes it again" with scenarios {
   with_tool(() => {
-    first = run_command("--size small").stdout
-    footer = first.cut_text(">truffles --").1 else panic("the sheet has a footer")
-    expect run_command("--{footer.cut('<').0}").stdout == first
+    first = run_command("--size small -k key.svg").stdout
+    foot = read_foot(read_file("key.svg") else panic("the key is saved"))
+    (name, some(options)) = foot.cut_text(": truffles ") else panic("the key has the command")
+    expect read_foot(first) == name
+    expect options.starts_with("--seed {name.trim_prefix("Puzzle ")} ")
+    expect run_command(options).stdout == first
+  })
+}
+
+test "the sheet's foot has just the seed, and its file has no command" with scenarios {
+  seed = each(0, 7, 4_294_967_295)
+  with_tool(() => {
+    svg = run_command("--seed {seed} --size small").stdout
+    expect read_foot(svg) == "Puzzle {seed}"
+    expect ["--", "seed", "rosette", "quilt", "small"].filter(word => svg.contains(word)) == []
   })
 }
 
@@ -87,17 +99,19 @@ test "a reader can follow the saved key through the printed sheet" with scenario
   })
 }
 
-// Expects both pages to be those of the recipe, with this command at their feet.
+// Expects both pages to be those of the recipe, with this command at the key's foot.
 fn expect_pages(options: Str, recipe: Recipe, command: Str) {
   puzzle = maker.make(recipe)
   with_tool(() => {
     expect run_command("{options} -k key.svg")
-      == CommandResult { stdout: sheet.draw(puzzle.board, puzzle.clues, command) }
-    expect read_file("key.svg") == key_page.draw(puzzle, command)
+      == CommandResult { stdout: sheet.draw(puzzle.board, puzzle.clues, recipe.seed) }
+    key_svg = read_file("key.svg") else panic("the key is saved")
+    expect key_svg == key_page.draw(puzzle, recipe.seed, command)
+    expect read_foot(key_svg) == "Puzzle {recipe.seed}: {command}"
   })
 }
 
-test "each option is obeyed, and is named at the foot of both pages" with scenarios {
+test "each option is obeyed, and is named at the foot of the key" with scenarios {
   options = "--seed 3 --tiling quilt --size large --ending counts"
   recipe = Recipe { seed: 3, tiling: :quilt, scale: :large, ending: :counts }
   expect_pages(options, recipe, "truffles {options}")

@@ -7,7 +7,7 @@ import ./reader { follow_key }
 import ./sheet
 
 fn expect_good_pages(puzzle: Puzzle) {
-  (sheet_svg, key_svg) = (sheet.draw(puzzle.board, puzzle.clues, ""), key_page.draw(puzzle, ""))
+  (sheet_svg, key_svg) = (sheet.draw(puzzle.board, puzzle.clues, 0), key_page.draw(puzzle, 0, ""))
   follow_key(sheet_svg, key_svg)
   expect_legible(sheet_svg)
   expect_legible(key_svg)

@@ -113,6 +113,14 @@ pub fn read_prose(svg: Str) -> List<DrawnText> {
   read_texts(svg.replace(between(svg, "<g id=\"board\">", "</g>"), ""))
 }
 
+// Returns the lowest line on a page.
+pub fn read_foot(svg: Str) -> Text {
+  lines = read_prose(svg)
+  foot = lines.max_by(line => line.y) else panic("the page has some print")
+  expect lines.count(line => line.y == foot.y) == 1
+  foot.words
+}
+
 pub data Frame { left: F64, top: F64, right: F64, bottom: F64 }
 
 pub fn Frame.holds(self, place: (F64, F64)) -> Bool {

@@ -1,4 +1,5 @@
-// The page that a reader solves. It's never given the key, so it can't give the answer away.
+// The page that a reader solves. It's never given the key, or the command that makes the key, so it
+// can't give either away.
 import markup
 import ./board { Board }
 import ./drawing { Area, Position, View, centered_text, content_width, label, margin, page_width }
@@ -10,10 +11,10 @@ const rules: List<Text> = [
   "and a numbered cell holds none. Find them all. You never have to guess.",
 ]
 
-pub fn draw(board: Board, clues: Clues, caption: Str) -> Text {
+pub fn draw(board: Board, clues: Clues, seed: u32) -> Text {
   body =
     Html.join([instructions(clues.total), puzzle_board(board, clues), legend.draw(board, 918.0)])
-  drawing.page("Count the Buried Truffles", caption, body)
+  drawing.page("Count the Buried Truffles", "Puzzle {seed}", body)
 }
 
 fn instructions(total: Int?) -> Html {
