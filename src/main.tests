@@ -1,7 +1,7 @@
 // These tests run the real main on a simulated machine.
 import server/scenarios { CommandResult, read_file, run_command }
 import ./pictures { read_cells, read_foot }
-import ./reader { follow_key }
+import ./reader { follow_key, misjudged_cells }
 
 fn with_tool(scene: fn()) { scenarios.run(main, autostart: false, scene) }
 
@@ -96,6 +96,15 @@ test "a reader can follow the saved key through the printed sheet" with scenario
   with_tool(() => {
     sheet_svg = run_command("{recipe} --key key.svg").stdout
     follow_key(sheet_svg, read_file("key.svg") else panic("the key is saved"))
+  })
+}
+
+// A and G share an open cell, each needs 2, and each has two open cells of its own.
+test "the guide doesn't mislead a reader who compares two equal counts" with scenarios {
+  with_tool(() => {
+    sheet_svg = run_command("--seed 6 --size small --key key.svg").stdout
+    key_svg = read_file("key.svg") else panic("the key is saved")
+    expect misjudged_cells(sheet_svg, key_svg, "A", "G") == []
   })
 }
 

@@ -19,6 +19,14 @@ const key_teaches: List<Text> = [
     + " and otherwise they are empty.",
 ]
 
+// What the guide says of any two counts, word for word.
+fn compare_as_taught(first: Count, second: Count) -> Finding {
+  (only_first, only_second) = (without(first.open, second.open), without(second.open, first.open))
+  if first.needs > second.needs { return Finding { truffles: only_first, empty: only_second } }
+  if second.needs > first.needs { return Finding { truffles: only_second, empty: only_first } }
+  Finding { empty: only_first + only_second }
+}
+
 fn expect_to_learn(svg: Str, lessons: [Text]) {
   prose = read_prose(svg).map(line => line.words).join(" ")
   expect lessons.filter(lesson => not prose.contains(lesson)) == []
@@ -48,6 +56,17 @@ pub fn follow_key(sheet_svg: Str, key_svg: Str) {
 
   expect reader.open.is_empty() and reader.counts.all((_, count) => count.needs == 0)
   expect reader.has_used_total == (reader.truffles_left is not none)
+}
+
+// Returns the cells that a reader would get wrong by comparing these two counts at the start.
+pub fn misjudged_cells(sheet_svg: Str, key_svg: Str, first: Str, second: Str) -> List<Int> {
+  expect_to_learn(key_svg, key_teaches)
+
+  solved = read_cells(key_svg, "board")
+  reader = Reader(read_cells(sheet_svg, "board"), solved, read_total(sheet_svg))
+  found = compare_as_taught(reader.count(first), reader.count(second))
+  found.truffles.filter(cell => not solved[cell].has_truffle)
+    + found.empty.filter(cell => solved[cell].has_truffle)
 }
 
 // What a count still lacks, and the undecided cells around it.
