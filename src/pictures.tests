@@ -113,6 +113,11 @@ pub fn read_prose(svg: Str) -> List<DrawnText> {
   read_texts(svg.replace(between(svg, "<g id=\"board\">", "</g>"), ""))
 }
 
+// Returns all that's written between a page's title and its board.
+pub fn read_guide(svg: Str) -> Text {
+  read_texts(svg.cut_text("<g id=\"board\">").0)[1..].map(line => line.words).join(" ")
+}
+
 // Returns the lowest line on a page.
 pub fn read_foot(svg: Str) -> Text {
   lines = read_prose(svg)

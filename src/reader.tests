@@ -1,6 +1,6 @@
 // Works through a printed sheet with its printed key, as a reader would. It sees only the two
 // pages, and takes each sentence at its word, so it must share no code with the program.
-import ./pictures { DrawnCell, read_cells, read_prose, read_steps, read_total }
+import ./pictures { DrawnCell, read_cells, read_guide, read_prose, read_steps, read_total }
 
 // All that the reader below knows before it starts. A person has to learn it from the pages.
 const sheet_teaches: List<Text> = [
@@ -14,9 +14,8 @@ const key_teaches: List<Text> = [
   "The cells are numbered in the order they can be decided, and the dark ones hold truffles.",
   "The counts are green, and have letters.",
   "What a count needs is the truffles that it still lacks.",
-  "open (undecided) cells",
-  "cells that touch just one of them. Those hold truffles if that count needs more than the other,"
-    + " and otherwise they are empty.",
+  "To compare two counts, look at the open (undecided) cells that touch just one of them.",
+  "Those hold truffles if that count needs more than the other, and otherwise they are empty.",
 ]
 
 // What the guide says of any two counts, word for word.
@@ -27,6 +26,9 @@ fn compare_as_taught(first: Count, second: Count) -> Finding {
   Finding { empty: only_first + only_second }
 }
 
+// The guide has nothing but these lessons, so it can't teach a rule that isn't tried here.
+fn expect_guide(key_svg: Str) { expect read_guide(key_svg) == key_teaches.join(" ") }
+
 fn expect_to_learn(svg: Str, lessons: [Text]) {
   prose = read_prose(svg).map(line => line.words).join(" ")
   expect lessons.filter(lesson => not prose.contains(lesson)) == []
@@ -36,7 +38,7 @@ fn expect_to_learn(svg: Str, lessons: [Text]) {
 // number, in the way that the key draws them.
 pub fn follow_key(sheet_svg: Str, key_svg: Str) {
   expect_to_learn(sheet_svg, sheet_teaches)
-  expect_to_learn(key_svg, key_teaches)
+  expect_guide(key_svg)
 
   (printed, solved) = (read_cells(sheet_svg, "board"), read_cells(key_svg, "board"))
   expect solved.map(cell => cell.corners.size) == printed.map(cell => cell.corners.size)
@@ -46,6 +48,10 @@ pub fn follow_key(sheet_svg: Str, key_svg: Str) {
   var reader = Reader(printed, solved, read_total(sheet_svg))
   for at, (number, sentence) in read_steps(key_svg) {
     expect number == at + 1
+    for _, first in reader.counts {
+      for _, second in reader.counts { expect_guide_is_true_of(first, second) }
+    }
+
     found = reader.follow(sentence)
     numbered = reader.open.filter(cell => solved[cell].labels == ["{number}"])
     expect not numbered.is_empty()
@@ -60,7 +66,7 @@ pub fn follow_key(sheet_svg: Str, key_svg: Str) {
 
 // Returns the cells that a reader would get wrong by comparing these two counts at the start.
 pub fn misjudged_cells(sheet_svg: Str, key_svg: Str, first: Str, second: Str) -> List<Int> {
-  expect_to_learn(key_svg, key_teaches)
+  expect_guide(key_svg)
 
   solved = read_cells(key_svg, "board")
   reader = Reader(read_cells(sheet_svg, "board"), solved, read_total(sheet_svg))
@@ -76,6 +82,43 @@ fn Count.helps_alone(self) -> Bool { @open.size > 0 and (@needs == 0 or @needs =
 
 // The cells that a sentence decides.
 data Finding { truffles: List<Int> = [], empty: List<Int> = [] }
+
+// The guide gets no cell wrong. It misses none either, unless one of the counts helps by itself.
+fn expect_guide_is_true_of(first: Count, second: Count) {
+  (taught, forced) = (compare_as_taught(first, second), forced_by(first, second))
+  expect without(taught.truffles, forced.truffles) == []
+  expect without(taught.empty, forced.empty) == []
+  if not first.helps_alone() and not second.helps_alone() { expect taught == forced }
+}
+
+// What two counts really decide, found by trying each number of truffles in the cells they share.
+fn forced_by(first: Count, second: Count) -> Finding {
+  shared = first.open.filter(cell => second.open.has(cell))
+  groups = [without(first.open, shared), shared, without(second.open, shared)]
+  ways = List
+    .filled_by(shared.size + 1, both => [first.needs - both, both, second.needs - both])
+    .filter(way => [0, 1, 2].all(at => 0 <= way[at] <= groups[at].size))
+  expect not ways.is_empty()
+
+  var forced = Finding {}
+  for at, cells in groups {
+    if ways.all(way => way[at] == cells.size) { forced.truffles.extend(cells) }
+    if ways.all(way => way[at] == 0) { forced.empty.extend(cells) }
+  }
+
+  forced
+}
+
+type Side = first | both | second
+
+test "the guide is true of any two counts" (cells: List<(Side, Bool)>) {
+  counts = [Side.second, Side.first].map(far_side => {
+    open = List.filled_by(cells.size, at => at).filter(at => cells[at].0 != far_side)
+    Count { needs: open.count(at => cells[at].1), open }
+  })
+
+  expect_guide_is_true_of(counts[0], counts[1])
+}
 
 type Reader {
   counts: Map<Text, Count>,  // by their letters
@@ -132,9 +175,8 @@ fn Reader.compare(self, more: Count, fewer: Count, lead: Int) -> Finding {
   expect more.needs - fewer.needs == lead
 
   // The shared cells give both the same, so the lead has to come from the others.
-  truffles = without(more.open, fewer.open)
-  expect truffles.size == lead
-  Finding { truffles, empty: without(fewer.open, more.open) }
+  expect without(more.open, fewer.open).size == lead
+  compare_as_taught(more, fewer)
 }
 
 // Tries every way to fill the open cells.
