@@ -1,6 +1,10 @@
 # Notes
 
 ## Open questions about the spec
+- **May the guide add an exception to "Any other pair decides nothing"?** Taken at its word, that's false
+  when one of the two counts helps by itself: one that needs 0 empties its open cells, whatever it's
+  paired with. Rule 9 comes first, so the guide goes on "unless one of the two has all its truffles or
+  needs all its open cells".
 - **How small may the key's print be?** On a large rosette, the letters in triangles are about 5 points.
   Larger ones would need the list of steps to go on a page of its own.
 
@@ -15,6 +19,7 @@
 6. I get ahead by comparing overlapping neighborhoods, and not just by reading one count at a time.
 7. Every board mixes squares, triangles and octagons, and cells that look as if they touch do touch.
 8. The same options and seed give the same board, counts, answer and order of steps as they always have.
+9. Whatever a page tells me about solving is true if I take it at its word, on any puzzle.
 
 ## Other rules
 - A puzzle ends on the total unless `--ending counts` is given.
@@ -27,6 +32,9 @@
 - No count decides anything by itself at the start, so there's never a 0.
 - The total decides at most six cells. Each of them touches a count, and none could be decided without it.
 - The key compares two counts only when no single count would help.
+- The key's guide says when a comparison works: one count needs more than the other by exactly the number
+  of open cells that only it touches, which may be none. Those cells then hold truffles, and the open
+  cells that only the other touches are empty. A step names that count first, as in "A needs 0 more than B".
 - A board looks the same upside down. Its truffles and counts have no symmetry.
 - The truffles in the pictures of neighbors are made up, and say nothing about the answer.
 - The key names the counts by letters, leaving out I and O. They're in the reading order of the cells'

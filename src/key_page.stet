@@ -11,7 +11,7 @@ import ./rules { found_in_all, needs, shows_count }
 
 const columns = 3
 const row_height = 15.0
-const board_top = 183.0
+const board_top = 186.0
 const step_color = "#a8431c"
 
 const alphabet = "ABCDEFGHJKLMNPQRSTUVWXYZ"  // Beside a count, I and O would look like digits.
@@ -19,8 +19,12 @@ const alphabet = "ABCDEFGHJKLMNPQRSTUVWXYZ"  // Beside a count, I and O would lo
 const guide: List<Text> = [
   "The cells are numbered in the order they can be decided, and the dark ones hold truffles.",
   "The counts are green, and have letters. What a count needs is the truffles that it still lacks.",
-  "To compare two counts, look at the open (undecided) cells that touch just one of them.",
-  "Those hold truffles if that count needs more than the other, and otherwise they are empty.",
+  "Comparing two counts works when one needs more than the other by exactly the number of open"
+    + " (undecided) cells that only",
+  "it touches, which may be none. Those cells then hold truffles, and the open cells that only the"
+    + " other touches are empty.",
+  "Any other pair decides nothing, unless one of the two has all its truffles or needs all its"
+    + " open cells.",
 ]
 
 pub fn draw(puzzle: Puzzle, seed: u32, command: Str) -> Text {
@@ -38,8 +42,8 @@ pub fn draw(puzzle: Puzzle, seed: u32, command: Str) -> Text {
   for row, line in guide {
     body.add(
       centered_text(
-        Position { x: page_width / 2.0, y: 114.0 + 17.0 * F64(row) },
-        13.0,
+        Position { x: page_width / 2.0, y: 112.0 + 15.0 * F64(row) },
+        12.0,
         line,
         faint_ink,
       )
@@ -111,12 +115,7 @@ fn explain(puzzle: Puzzle, step: Int) -> Text {
     :crowded(cell) => "{name_of(clues, cell)} needs all its open cells."
     :comparison(more, fewer) => {
       lead = still_needed(puzzle, more, step) - still_needed(puzzle, fewer, step)
-      (first, second) = (name_of(clues, more), name_of(clues, fewer))
-      if lead == 0 {
-        "{second} needs no more than {first}."
-      } else {
-        "{first} needs {lead} more than {second}."
-      }
+      "{name_of(clues, more)} needs {lead} more than {name_of(clues, fewer)}."
     }
     :total =>
       "The total leaves {still_buried(puzzle, step)} for these {key.cells_of(step).size} cells."

@@ -1,6 +1,6 @@
 import ./fixtures { clues_of, grid }
 import ./maker { Recipe }
-import ./pictures { read_cells, read_prose }
+import ./pictures { read_cells, read_guide }
 import ./solver
 
 fn grid_puzzle(columns: Int, rows: Int, clues: Clues) -> Puzzle {
@@ -16,15 +16,15 @@ fn explanations(columns: Int, rows: Int, clues: Clues) -> List<Text> {
 test "each kind of step is put in words" {
   expect explanations(3, 2, clues_of("121 ..."))
     == ["B needs 1 more than A.", "C has all its truffles.", "A needs all its open cells."]
-  expect explanations(3, 2, clues_of("111 ..."))[0] == "B needs no more than A."
+  expect explanations(3, 2, clues_of("111 ..."))[0] == "A needs 0 more than B."
   expect explanations(5, 1, clues_of(".1.1.", total: 2))
     == ["The total leaves 2 for these 3 cells."]
 }
 
-// "B needs 1 more than A" fills B's own cell, but "B needs no more than A" empties it.
-test "the page says which side of a comparison gets the truffles" {
-  prose = read_prose(draw(grid_puzzle(3, 2, clues_of(each("121 ...", "111 ..."))), 0, ""))
-  expect prose.any(line => line.words.contains("truffles if that count needs more"))
+test "the page says when a comparison works, and which side gets the truffles" {
+  guide = read_guide(draw(grid_puzzle(3, 2, clues_of(each("121 ...", "111 ..."))), 0, ""))
+  expect guide.contains("by exactly the number of open (undecided) cells that only it touches")
+  expect guide.contains("Those cells then hold truffles")
 }
 
 test "the counts' names skip I and O, and go on after Z" {

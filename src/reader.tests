@@ -14,16 +14,23 @@ const key_teaches: List<Text> = [
   "The cells are numbered in the order they can be decided, and the dark ones hold truffles.",
   "The counts are green, and have letters.",
   "What a count needs is the truffles that it still lacks.",
-  "To compare two counts, look at the open (undecided) cells that touch just one of them.",
-  "Those hold truffles if that count needs more than the other, and otherwise they are empty.",
+  "Comparing two counts works when one needs more than the other by exactly the number of open"
+    + " (undecided) cells that only it touches, which may be none.",
+  "Those cells then hold truffles, and the open cells that only the other touches are empty.",
+  "Any other pair decides nothing, unless one of the two has all its truffles or needs all its"
+    + " open cells.",
 ]
 
 // What the guide says of any two counts, word for word.
 fn compare_as_taught(first: Count, second: Count) -> Finding {
-  (only_first, only_second) = (without(first.open, second.open), without(second.open, first.open))
-  if first.needs > second.needs { return Finding { truffles: only_first, empty: only_second } }
-  if second.needs > first.needs { return Finding { truffles: only_second, empty: only_first } }
-  Finding { empty: only_first + only_second }
+  for (one, other) in [(first, second), (second, first)] {
+    truffles = without(one.open, other.open)
+    if one.needs - other.needs == truffles.size {
+      return Finding { truffles, empty: without(other.open, one.open) }
+    }
+  }
+
+  Finding {}
 }
 
 // The guide has nothing but these lessons, so it can't teach a rule that isn't tried here.
@@ -154,7 +161,6 @@ fn Reader.follow(edit self, sentence: Str) -> Finding {
       expect @count(name).needs == @count(name).open.size
       Finding { truffles: @count(name).open }
     }
-    [outer, "needs", "no", "more", "than", inner] => @compare(@count(inner), @count(outer), lead: 0)
     [more, "needs", lead, "more", "than", fewer] =>
       @compare(@count(more), @count(fewer), lead.to_int() else panic("the lead is a number"))
     ["The", "total", "leaves", left, "for", "these", cells, "cells"] => {
@@ -174,7 +180,7 @@ fn Reader.compare(self, more: Count, fewer: Count, lead: Int) -> Finding {
   expect more.open.any(cell => fewer.open.has(cell))
   expect more.needs - fewer.needs == lead
 
-  // The shared cells give both the same, so the lead has to come from the others.
+  // The count that's named first is the one that the guide says needs more.
   expect without(more.open, fewer.open).size == lead
   compare_as_taught(more, fewer)
 }
