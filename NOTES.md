@@ -35,6 +35,8 @@
 - The key's guide says when a comparison works: one count needs more than the other by exactly the number
   of open cells that only it touches, which may be none. Those cells then hold truffles, and the open
   cells that only the other touches are empty. A step names that count first, as in "A needs 0 more than B".
+- A key that uses the total says that only one way to fill the last cells fits both the counts and what
+  the total leaves. Other keys don't mention the total.
 - A board looks the same upside down. Its truffles and counts have no symmetry.
 - The truffles in the pictures of neighbors are made up, and say nothing about the answer.
 - The key names the counts by letters, leaving out I and O. They're in the reading order of the cells'

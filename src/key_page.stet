@@ -11,7 +11,7 @@ import ./rules { found_in_all, needs, shows_count }
 
 const columns = 3
 const row_height = 15.0
-const board_top = 186.0
+const board_top = 201.0
 const step_color = "#a8431c"
 
 const alphabet = "ABCDEFGHJKLMNPQRSTUVWXYZ"  // Beside a count, I and O would look like digits.
@@ -27,7 +27,12 @@ const guide: List<Text> = [
     + " open cells.",
 ]
 
+const total_guide =
+  "At the end, only one way to fill the last cells fits both the counts and what the total leaves."
+
 pub fn draw(puzzle: Puzzle, seed: u32, command: Str) -> Text {
+  lines = if puzzle.key.uses_total() { guide + [total_guide] } else { guide }
+
   // The list's last row sits on the margin, and the board gets whatever room is left.
   rows = puzzle.key.reasons.size.ceil_div(columns)
   list_top = page_height - margin - row_height * F64(rows - 1)
@@ -39,7 +44,7 @@ pub fn draw(puzzle: Puzzle, seed: u32, command: Str) -> Text {
   }
 
   var body: Html = ""
-  for row, line in guide {
+  for row, line in lines {
     body.add(
       centered_text(
         Position { x: page_width / 2.0, y: 112.0 + 15.0 * F64(row) },

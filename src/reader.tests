@@ -21,6 +21,9 @@ const key_teaches: List<Text> = [
     + " open cells.",
 ]
 
+const total_lesson =
+  "At the end, only one way to fill the last cells fits both the counts and what the total leaves."
+
 // What the guide says of any two counts, word for word.
 fn compare_as_taught(first: Count, second: Count) -> Finding {
   for (one, other) in [(first, second), (second, first)] {
@@ -34,7 +37,14 @@ fn compare_as_taught(first: Count, second: Count) -> Finding {
 }
 
 // The guide has nothing but these lessons, so it can't teach a rule that isn't tried here.
-fn expect_guide(key_svg: Str) { expect read_guide(key_svg) == key_teaches.join(" ") }
+fn expect_guide(sheet_svg: Str, key_svg: Str) {
+  if read_total(sheet_svg) is none {
+    expect read_guide(key_svg) == key_teaches.join(" ")
+    expect not key_svg.contains("total")
+  } else {
+    expect read_guide(key_svg) == (key_teaches + [total_lesson]).join(" ")
+  }
+}
 
 fn expect_to_learn(svg: Str, lessons: [Text]) {
   prose = read_prose(svg).map(line => line.words).join(" ")
@@ -45,7 +55,7 @@ fn expect_to_learn(svg: Str, lessons: [Text]) {
 // number, in the way that the key draws them.
 pub fn follow_key(sheet_svg: Str, key_svg: Str) {
   expect_to_learn(sheet_svg, sheet_teaches)
-  expect_guide(key_svg)
+  expect_guide(sheet_svg, key_svg)
 
   (printed, solved) = (read_cells(sheet_svg, "board"), read_cells(key_svg, "board"))
   expect solved.map(cell => cell.corners.size) == printed.map(cell => cell.corners.size)
@@ -73,7 +83,7 @@ pub fn follow_key(sheet_svg: Str, key_svg: Str) {
 
 // Returns the cells that a reader would get wrong by comparing these two counts at the start.
 pub fn misjudged_cells(sheet_svg: Str, key_svg: Str, first: Str, second: Str) -> List<Int> {
-  expect_guide(key_svg)
+  expect_guide(sheet_svg, key_svg)
 
   solved = read_cells(key_svg, "board")
   reader = Reader(read_cells(sheet_svg, "board"), solved, read_total(sheet_svg))
