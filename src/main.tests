@@ -1,6 +1,6 @@
 // These tests run the real main on a simulated machine.
 import server/scenarios { CommandResult, read_file, run_command }
-import ./pictures { read_cells, read_foot }
+import ./pictures { read_cells, read_foot, read_smallest_print }
 import ./reader { follow_key, misjudged_cells }
 
 fn with_tool(scene: fn()) { scenarios.run(main, autostart: false, scene) }
@@ -105,6 +105,13 @@ test "the guide doesn't mislead a reader who compares two equal counts" with sce
     sheet_svg = run_command("--seed 6 --size small --key key.svg").stdout
     key_svg = read_file("key.svg") else panic("the key is saved")
     expect misjudged_cells(sheet_svg, key_svg, "A", "G") == []
+  })
+}
+
+test "the letters on a large rosette's key are big enough to read" with scenarios {
+  with_tool(() => {
+    _ = run_command("--seed 10 --tiling rosette --size large --ending counts --key key.svg")
+    expect read_smallest_print(read_file("key.svg") else panic("the key is saved")) >= 6.5
   })
 }
 

@@ -118,6 +118,13 @@ pub fn read_guide(svg: Str) -> Text {
   read_texts(svg.cut_text("<g id=\"board\">").0)[1..].map(line => line.words).join(" ")
 }
 
+// Returns the size of a page's smallest print, in points on A4, whatever element sets it.
+pub fn read_smallest_print(svg: Str) -> F64 {
+  sizes = svg.split_text("font-size").list()[1..].map(rest => between(rest, "=\"", "\""))
+  smallest = sizes.map(size => size.to_float() else panic("{size} is a plain number")).min()
+  (smallest else panic("the page has some print")) * 210.0 / 840.0 * 72.0 / 25.4
+}
+
 // Returns the lowest line on a page.
 pub fn read_foot(svg: Str) -> Text {
   lines = read_prose(svg)
