@@ -1,5 +1,6 @@
 import random
 import ./pictures { read_cells, read_frame }
+import ./proofreader { expect_legible }
 import ./puzzles { Clues }
 import ./sheet
 import ./tilings { Scale, Tiling }
@@ -12,6 +13,7 @@ test "each example shades the cells that touch, and counts their truffles" (
   var rng = random.new(seed)
   board = Board(tiling.lay(scale, edit rng))
   svg = sheet.draw(board, Clues { counts: List.filled(board.size(), none) }, seed)
+  expect_legible(svg)
   for shape in Shape.all {
     cells = read_cells(svg, shape.name)
     [center] = cells.filter(cell => not cell.labels.is_empty()) else panic("one cell has a count")

@@ -93,19 +93,37 @@ pub fn read_total(svg: Str) -> Int? {
   total
 }
 
-pub data DrawnText { x: F64, y: F64, words: Text }
+// `anchor` is the share of the text's width that lies to the left of x.
+pub data DrawnText { x: F64, y: F64, size: F64, anchor: F64, is_bold: Bool, words: Text }
 
 fn length(element: Str, name: Str) -> F64 {
   between(element, " {name}=\"", "\"").to_float() else panic("{name} is a number")
 }
 
 fn read_texts(svg: Str) -> List<DrawnText> {
-  elements = svg.lines().filter(line => line.starts_with("<text"))
-  elements.map(line => DrawnText {
-    x: length(line, "x"),
-    y: length(line, "y"),
-    words: between(line, ">", "<"),
-  })
+  var texts = List<DrawnText>(), group = ""
+  for line in svg.lines() {
+    if not line.starts_with("<text") {
+      if line.contains(" font-size=") { group = line }
+      continue
+    }
+
+    anchor = if line.contains("text-anchor") { between(line, "text-anchor=\"", "\"") } else { "" }
+    texts.push(DrawnText {
+      x: length(line, "x"),
+      y: length(line, "y"),
+      size: length(if line.contains(" font-size=") { line } else { group }, "font-size"),
+      anchor: match anchor {
+        "middle" => 0.5
+        "end" => 1.0
+        else => 0.0
+      },
+      is_bold: line.contains("font-weight=\"bold\""),
+      words: between(line, ">", "<"),
+    })
+  }
+
+  texts
 }
 
 // Returns all that's written on a page, apart from the labels of its board.
@@ -120,6 +138,9 @@ pub fn read_guide(svg: Str) -> Text {
 
 // Returns the size of a page's smallest print, in points on A4, whatever element sets it.
 pub fn read_smallest_print(svg: Str) -> F64 {
+  // These could make print smaller than its size says.
+  expect ["transform", "style", "textLength"].filter(name => svg.contains(name)) == []
+
   sizes = svg.split_text("font-size").list()[1..].map(rest => between(rest, "=\"", "\""))
   smallest = sizes.map(size => size.to_float() else panic("{size} is a plain number")).min()
   (smallest else panic("the page has some print")) * 210.0 / 840.0 * 72.0 / 25.4
@@ -134,6 +155,14 @@ pub fn read_foot(svg: Str) -> Text {
 }
 
 pub data Frame { left: F64, top: F64, right: F64, bottom: F64 }
+
+pub fn Frame.corners(self) -> List<(F64, F64)> {
+  [(@left, @top), (@right, @top), (@right, @bottom), (@left, @bottom)]
+}
+
+pub fn Frame.overlaps(self, other: Frame) -> Bool {
+  @left < other.right and other.left < @right and @top < other.bottom and other.top < @bottom
+}
 
 pub fn Frame.holds(self, place: (F64, F64)) -> Bool {
   @left <= place.0 <= @right and @top <= place.1 <= @bottom

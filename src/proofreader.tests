@@ -1,25 +1,28 @@
 // Checks that what a page says can be seen on paper.
-import ./pictures { DrawnCell, Frame, Print, read_cells, read_prose }
+import ./pictures {
+  DrawnCell, DrawnText, Frame, Print, read_cells, read_prose, read_smallest_print,
+}
 
 // An A4 page, less the 5 mm at each edge that a printer may not reach.
 const printable = Frame { left: 20.0, top: 20.0, right: 820.0, bottom: 1168.0 }
 
-// In the page's units, 1.5 mm. The letters on a large rosette's key come close to it.
-const smallest_print = 6.0
+const smallest_print = 6.5  // in points
 
 pub fn expect_legible(svg: Str) {
   expect svg.contains(`width="210mm" height="297mm" viewBox="0 0 840 1188"`)
+  expect read_smallest_print(svg) >= smallest_print
 
   cells = read_cells(svg, "board")
   corners = cells.flat_map(cell => cell.corners)
   expect corners.all(corner => printable.holds(corner))
-  for text in read_prose(svg) {
-    // Even if it's centered and in small print, a line reaches this far to the right.
-    expect printable.holds((text.x, text.y))
-    expect printable.holds((text.x + 2.0 * F64(text.words.size), text.y))
+  lines = read_prose(svg).map(space_taken)
+  for at, line in lines {
+    expect line.corners().all(corner => printable.holds(corner))
+    expect lines[..at].filter(other => other.overlaps(line)) == []
 
-    // A line of prose is above the board or below it.
-    expect corners.all(((_, y)) => y > text.y + 5.0) or corners.all(((_, y)) => y < text.y - 15.0)
+    // A line of prose is above the board or below it, and clear of its heavy rim.
+    expect corners.all(((_, y)) => y > line.bottom + 5.0)
+      or corners.all(((_, y)) => y < line.top - 7.5)
   }
 
   for cell in cells {
@@ -30,9 +33,34 @@ pub fn expect_legible(svg: Str) {
   }
 }
 
+// Prose is measured in DejaVu Serif, which is the widest font that a page names.
+fn space_taken(text: DrawnText) -> Frame {
+  width = text.size * text.words.bytes.sum(serif_width) * if text.is_bold { 1.1 } else { 1.0 }
+  left = text.x - text.anchor * width
+  Frame {
+    left,
+    top: text.y - 0.76 * text.size,
+    right: left + width,
+    bottom: text.y + 0.22 * text.size,
+  }
+}
+
+// Widths are shares of the font's size, and are rounded up.
+fn serif_width(character: u8) -> F64 {
+  match character {
+    ' ' | '.' | ',' | ':' | '-' | 'i' | 'j' | 'l' => 0.34
+    '(' | ')' | 'f' | 't' => 0.41
+    'r' | 's' => 0.52
+    'a' | 'c' | 'e' | 'k' | 'o' | 'v' | 'x' | 'y' => 0.61
+    'm' | 'M' | 'W' => 1.03
+    'w' | 'H' | 'N' | 'U' => 0.88
+    'A'..='Z' => 0.82
+    else => 0.65
+  }
+}
+
 fn expect_legible_label(cell: DrawnCell, print: Print) {
   expect is_pale(print.color) == cell.has_truffle
-  expect (print.letter_size else print.size) >= smallest_print
 
   // In Helvetica, a digit is 0.56 of its size wide and 0.7 high, and most capitals are 0.7 wide.
   letters_width = 0.7 * (print.letter_size else 0.0) * F64(cell.letters.size)
