@@ -5,8 +5,6 @@
   when one of the two counts helps by itself: one that needs 0 empties its open cells, whatever it's
   paired with. Rule 9 comes first, so the guide goes on "unless one of the two has all its truffles or
   needs all its open cells".
-- **How small may the key's print be?** On a large rosette, the letters in triangles are about 5 points.
-  Larger ones would need the list of steps to go on a page of its own.
 
 ## Rules that must always hold
 1. Every count is exact, under the meaning of neighbor that the sheet pictures.
@@ -20,6 +18,7 @@
 7. Every board mixes squares, triangles and octagons, and cells that look as if they touch do touch.
 8. The same options and seed give the same board, counts, answer and order of steps as they always have.
 9. Whatever a page tells me about solving is true if I take it at its word, on any puzzle.
+10. No print on either page is under 6.5 points on A4.
 
 ## Other rules
 - A puzzle ends on the total unless `--ending counts` is given.
@@ -39,8 +38,10 @@
   the total leaves. Other keys don't mention the total.
 - A board looks the same upside down. Its truffles and counts have no symmetry.
 - The truffles in the pictures of neighbors are made up, and say nothing about the answer.
-- The key names the counts by letters, leaving out I and O. They're in the reading order of the cells'
-  middles, so a triangle may come before a square that's to its left.
+- The key names the counts by letters, which go under them and leave out I and O. They're in the reading
+  order of the cells' middles, so a triangle may come before a square that's to its left.
+- The key is one page, each label stays inside its cell, and nothing overlaps. A list of more than 48
+  steps has four columns, in smaller print, to leave room for the board.
 - The sheet is written before the key. If both would go to one file, even through standard output, it
   keeps the sheet, and that counts as a mistake in the options.
 - The exit code is 2 for a mistake in the options, and 1 if a file can't be saved or the search gives up.

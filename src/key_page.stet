@@ -9,55 +9,75 @@ import ./drawing {
 import ./puzzles { Clues }
 import ./rules { found_in_all, needs, shows_count }
 
-const columns = 3
-const row_height = 15.0
 const board_top = 201.0
+
+// A taller list would shrink the board until a large rosette's triangles had no room for 6.5
+// points, which is 9.2 units.
+const max_list_height = 273.0
+
 const step_color = "#a8431c"
 
-const alphabet = "ABCDEFGHJKLMNPQRSTUVWXYZ"  // Beside a count, I and O would look like digits.
+const alphabet = "ABCDEFGHJKLMNPQRSTUVWXYZ"  // Under a count, I and O would look like digits.
 
 const guide: List<Text> = [
   "The cells are numbered in the order they can be decided, and the dark ones hold truffles.",
   "The counts are green, and have letters. What a count needs is the truffles that it still lacks.",
   "Comparing two counts works when one needs more than the other by exactly the number of open"
-    + " (undecided) cells that only",
-  "it touches, which may be none. Those cells then hold truffles, and the open cells that only the"
-    + " other touches are empty.",
-  "Any other pair decides nothing, unless one of the two has all its truffles or needs all its"
-    + " open cells.",
+    + " (undecided) cells",
+  "that only it touches, which may be none. Those cells then hold truffles, and the open cells that"
+    + " only the other touches",
+  "are empty. Any other pair decides nothing, unless one of the two has all its truffles or needs"
+    + " all its open cells.",
 ]
 
 const total_guide =
   "At the end, only one way to fill the last cells fits both the counts and what the total leaves."
 
 pub fn draw(puzzle: Puzzle, seed: u32, command: Str) -> Text {
-  lines = if puzzle.key.uses_total() { guide + [total_guide] } else { guide }
+  sentences = List.filled_by(puzzle.key.reasons.size, at => explain(puzzle, at + 1))
+  layout = Layout(sentences.size)
+  body = Html.join([
+    guide_lines(puzzle.key.uses_total()),
+    solved_board(puzzle, layout.board_area()),
+    step_list(sentences, layout),
+  ])
 
-  // The list's last row sits on the margin, and the board gets whatever room is left.
-  rows = puzzle.key.reasons.size.ceil_div(columns)
-  list_top = page_height - margin - row_height * F64(rows - 1)
-  area = Area {
-    left: margin,
-    top: board_top,
-    width: content_width,
-    height: list_top - 30.0 - board_top,
-  }
-
-  var body: Html = ""
-  for row, line in lines {
-    body.add(
-      centered_text(
-        Position { x: page_width / 2.0, y: 112.0 + 15.0 * F64(row) },
-        12.0,
-        line,
-        faint_ink,
-      )
-    )
-  }
-
-  body.add(solved_board(puzzle, area))
-  body.add(step_list(puzzle, list_top, rows))
   drawing.page("Key to the Buried Truffles", "Puzzle {seed}: {command}", body)
+}
+
+// How the list of steps is set. Its last row sits on the margin, and the board gets the room above.
+data Layout { columns: Int, rows: Int, row_height: F64, font_size: F64 }
+
+// A long list is set more tightly, to leave room for the board.
+fn Layout.new(step_count: Int) -> Layout {
+  (columns, row_height, font_size) = if step_count <= 48 {
+    (3, 15.0, 11.5)
+  } else {
+    (4, 12.0, 10.0)
+  }
+
+  rows = step_count.ceil_div(columns)
+  Layout { columns, rows, row_height: min(row_height, max_list_height / F64(rows)), font_size }
+}
+
+fn Layout.baseline(self, row: Int) -> F64 {
+  page_height - margin - @row_height * F64(@rows - 1 - row)
+}
+
+fn Layout.board_area(self) -> Area {
+  height = @baseline(0) - 24.0 - board_top
+  Area { left: margin, top: board_top, width: content_width, height }
+}
+
+fn guide_lines(uses_total: Bool) -> Html {
+  lines = if uses_total { guide + [total_guide] } else { guide }
+  var svg: Html = ""
+  for row, line in lines {
+    baseline = Position { x: page_width / 2.0, y: 112.0 + 15.0 * F64(row) }
+    svg.add(centered_text(baseline, 12.0, line, faint_ink))
+  }
+
+  svg
 }
 
 fn solved_board(puzzle: Puzzle, area: Area) -> Html {
@@ -79,11 +99,15 @@ fn solved_board(puzzle: Puzzle, area: Area) -> Html {
   "<g id=\"board\">\n{svg}</g>\n"
 }
 
+// The name goes under the count, since side by side they'd have to be tiny to fit a triangle.
 fn lettered_count(room: Room, count: Int, name: Str) -> Html {
-  size = min(0.8 * room.font_size(), 3.2 * room.radius / F64(1 + name.size))
-  (x, y) = (number(room.middle.x), number(room.middle.y + 0.35 * size))
+  size = min(0.72 * room.font_size(), 0.91 * room.radius)
+
+  // The two are centered, unless the name has to move up to where the room is wider.
+  baseline = room.middle.y + min(0.79 * size, 0.53 * room.radius)
+  (x, count_y, name_y) = (number(room.middle.x), number(baseline - 0.86 * size), number(baseline))
   """
-    <text x="{x}" y="{y}" font-size="{number(size)}" font-family="{drawing.label_font}" font-weight="bold" text-anchor="middle" fill="{ink}">{count}<tspan font-size="{number(0.68 * size)}" font-weight="normal">{name}</tspan></text>
+    <text x="{x}" y="{count_y}" font-size="{number(size)}" font-family="{drawing.label_font}" font-weight="bold" text-anchor="middle" fill="{ink}">{count}<tspan x="{x}" y="{name_y}" font-weight="normal">{name}</tspan></text>
 
     """
 }
@@ -98,19 +122,20 @@ fn letters(index: Int) -> Text {
   if index < alphabet.size { "{last}" } else { "{letters(index / alphabet.size - 1)}{last}" }
 }
 
-fn step_list(puzzle: Puzzle, top: F64, rows: Int) -> Html {
+fn step_list(sentences: [Text], layout: Layout) -> Html {
+  Layout { columns, rows, font_size, .. } = layout
   var svg: Html = ""
-  for at in 0..puzzle.key.reasons.size {
+  for at, sentence in sentences {
     left = margin + content_width / F64(columns) * F64(at / rows)
-    y = number(top + row_height * F64(at % rows))
+    y = number(layout.baseline(at % rows))
     svg.add("""
-      <text x="{number(left + 20.0)}" y="{y}" text-anchor="end" font-weight="bold" fill="{step_color}">{at + 1}</text>
-      <text x="{number(left + 27.0)}" y="{y}">{explain(puzzle, at + 1)}</text>
+      <text x="{number(left + 1.75 * font_size)}" y="{y}" text-anchor="end" font-weight="bold" fill="{step_color}">{at + 1}</text>
+      <text x="{number(left + 2.35 * font_size)}" y="{y}">{sentence}</text>
 
       """)
   }
 
-  "<g id=\"steps\" font-size=\"11.5\" fill=\"{ink}\">\n{svg}</g>\n"
+  "<g id=\"steps\" font-size=\"{number(font_size)}\" fill=\"{ink}\">\n{svg}</g>\n"
 }
 
 fn explain(puzzle: Puzzle, step: Int) -> Text {

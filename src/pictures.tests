@@ -6,14 +6,14 @@ pub data DrawnCell {
   line_color: Text,
   line_width: F64,
   labels: List<Text> = [],
-  letters: Text = "",  // what the key writes beside a count
-  print: Print? = none,
+  letters: Text = "",  // what the key writes under a count
+  prints: List<Print> = [],
   has_truffle: Bool = false,
   truffle_color: Text? = none,
 }
 
-// How a cell's label is set. (x, y) is the middle of its baseline.
-pub data Print { x: F64, y: F64, size: F64, letter_size: F64?, color: Text }
+// How a line of a cell's label is set. (x, y) is the middle of its baseline.
+pub data Print { x: F64, y: F64, size: F64, color: Text, words: Text }
 
 pub fn DrawnCell.touches(self, other: DrawnCell) -> Bool {
   @corners != other.corners and @corners.any(corner => other.corners.has(corner))
@@ -24,10 +24,13 @@ pub fn DrawnCell.middle(self) -> (F64, F64) {
   (@corners.sum(corner => corner.0) / count, @corners.sum(corner => corner.1) / count)
 }
 
-pub fn DrawnCell.holds(self, point: (F64, F64)) -> Bool {
+// Whether the point is inside the cell, and more than `clearance` from each side.
+pub fn DrawnCell.holds(self, point: (F64, F64), clearance: F64 = 0.0) -> Bool {
   for at, from in @corners {
     to = @corners[(at + 1) % @corners.size]
-    if (to.0 - from.0) * (point.1 - from.1) <= (to.1 - from.1) * (point.0 - from.0) { return false }
+    (dx, dy) = (to.0 - from.0, to.1 - from.1)
+    depth = (dx * (point.1 - from.1) - dy * (point.0 - from.0)) / dx.hypot(dy)
+    if depth <= clearance { return false }
   }
 
   true
@@ -59,8 +62,11 @@ pub fn read_cells(svg: Str, id: Str) -> List<DrawnCell> {
     } else if line.starts_with("<text") {
       at = find_cell(cells, point(between(line, " x=\"", "\" font"), "\" y=\""))
       cells[at].labels.push(between(line, ">", "<"))
-      cells[at].print = read_print(line)
-      if line.cut_text("<tspan").1 is some(span) { cells[at].letters = between(span, ">", "<") }
+      cells[at].prints.push(read_print(line, line))
+      if line.cut_text("<tspan").1 is some(span) {
+        cells[at].letters = between(span, ">", "<")
+        cells[at].prints.push(read_print(span, line))
+      }
     } else if line.contains("class=\"truffle\"") {
       at = find_cell(cells, point(between(line, "d=\"M", "A"), " "))
       cells[at].has_truffle = true
@@ -72,13 +78,14 @@ pub fn read_cells(svg: Str, id: Str) -> List<DrawnCell> {
   cells
 }
 
-fn read_print(element: Str) -> Print {
+// A tspan inherits from the text that it's in.
+fn read_print(element: Str, text: Str) -> Print {
   Print {
     x: length(element, "x"),
     y: length(element, "y"),
-    size: length(element, "font-size"),
-    letter_size: element.cut_text("<tspan").1.map(span => length(span, "font-size")),
-    color: between(element, "fill=\"", "\""),
+    size: length(if element.contains(" font-size=") { element } else { text }, "font-size"),
+    color: between(text, "fill=\"", "\""),
+    words: between(element, ">", "<"),
   }
 }
 

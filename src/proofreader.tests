@@ -29,7 +29,7 @@ pub fn expect_legible(svg: Str) {
     if cell.corners.size == 4 { expect is_square(cell) }
     expect is_pale(cell.fill) and not is_pale(cell.line_color) and cell.line_width >= 1.0
     if cell.truffle_color is some(color) { expect not is_pale(color) }
-    if cell.print is some(print) { expect_legible_label(cell, print) }
+    expect_legible_label(cell)
   }
 }
 
@@ -59,14 +59,34 @@ fn serif_width(character: u8) -> F64 {
   }
 }
 
-fn expect_legible_label(cell: DrawnCell, print: Print) {
-  expect is_pale(print.color) == cell.has_truffle
+// Each line of the label is clear of the cell's outline, and of the label's other line.
+fn expect_legible_label(cell: DrawnCell) {
+  lines = cell.prints.map(label_space)
+  for at, line in lines {
+    expect is_pale(cell.prints[at].color) == cell.has_truffle
+    expect line.corners().all(corner => cell.holds(corner, clearance: cell.line_width / 2.0))
+    expect not lines[..at].any(other => other.overlaps(line))
+  }
+}
 
-  // In Helvetica, a digit is 0.56 of its size wide and 0.7 high, and most capitals are 0.7 wide.
-  letters_width = 0.7 * (print.letter_size else 0.0) * F64(cell.letters.size)
-  reach = (0.56 * print.size * F64(cell.labels[0].size) + letters_width) / 2.0
-  for x in [print.x - reach, print.x + reach] {
-    expect cell.holds((x, print.y)) and cell.holds((x, print.y - 0.7 * print.size))
+// Labels are measured in Helvetica, whose digits and capitals are 0.72 of its size high.
+fn label_space(print: Print) -> Frame {
+  reach = print.size * print.words.bytes.sum(helvetica_width) / 2.0
+  Frame {
+    left: print.x - reach,
+    top: print.y - 0.72 * print.size,
+    right: print.x + reach,
+    bottom: print.y,
+  }
+}
+
+fn helvetica_width(character: u8) -> F64 {
+  match character {
+    '0'..='9' => 0.56
+    'G' | 'Q' => 0.78
+    'M' => 0.84
+    'W' => 0.95
+    else => 0.73
   }
 }
 
