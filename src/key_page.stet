@@ -85,18 +85,21 @@ fn solved_board(puzzle: Puzzle, area: Area) -> Html {
   var svg = view.empty_board(puzzle.board, puzzle.clues)
   for at, cell in puzzle.board.cells {
     room = view.room(cell)
-    (step, size) = ("{puzzle.key.steps[at]}", 0.72 * room.font_size())
     if puzzle.clues.counts[at] is some(count) {
       svg.add(lettered_count(room, count, name_of(puzzle.clues, at)))
-    } else if puzzle.key.truffles[at] {
-      svg.add(drawing.truffle(room))
-      svg.add(label(room.middle, size, step, "#ffffff"))
     } else {
-      svg.add(label(room.middle, size, step, step_color))
+      svg.add(decided_cell(room, puzzle.key.steps[at], puzzle.key.truffles[at]))
     }
   }
 
   "<g id=\"board\">\n{svg}</g>\n"
+}
+
+fn decided_cell(room: Room, step: Int, is_truffle: Bool) -> Html {
+  digits = "{step}"
+  size = min(0.72 * room.font_size(), 2.8 * room.radius / F64(digits.size))
+  if not is_truffle { return label(room.middle, size, digits, step_color) }
+  Html.join([drawing.truffle(room), label(room.middle, size, digits, "#ffffff")])
 }
 
 // The name goes under the count, since side by side they'd have to be tiny to fit a triangle.

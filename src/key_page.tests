@@ -1,7 +1,11 @@
+import random
+import ./board { Board }
 import ./fixtures { clues_of, grid }
 import ./maker { Recipe }
 import ./pictures { read_cells, read_guide }
+import ./proofreader { expect_legible }
 import ./solver
+import ./tilings { Scale, Tiling }
 
 fn grid_puzzle(columns: Int, rows: Int, clues: Clues) -> Puzzle {
   board = grid(columns, rows)
@@ -41,4 +45,35 @@ test "each cell shows its step, and each step is listed" {
   }
 
   for step in 1..=puzzle.key.reasons.size { expect svg.contains(">{explain(puzzle, step)}<") }
+}
+
+// Draws a key with the longest sentences, and with the widest name or step number in every cell.
+fn crowded_key(board: Board, step_count: Int, shows_counts: Bool) -> Text {
+  layout = Layout(step_count)
+  view = View.fitting(board.cells, layout.board_area())
+  var cells = view.empty_board(board, Clues { counts: List.filled(board.size(), none) })
+  for at, cell in board.cells {
+    if shows_counts {
+      cells.add(lettered_count(view.room(cell), board.neighbors[at].size, "DW"))
+    } else {
+      cells.add(decided_cell(view.room(cell), step_count, is_truffle: at % 2 == 0))
+    }
+  }
+
+  var sentences = List<Text>()
+  sentences.grow_to(step_count - 1, "CW needs 10 more than DW.")
+  sentences.push("The total leaves 2 for these 6 cells.")
+  body: Html = "{guide_lines(true)}<g id=\"board\">\n{cells}</g>\n{step_list(sentences, layout)}"
+  drawing.page("Key", "Puzzle 7", body)
+}
+
+// Each step but the total's uses up a count, and each decides a cell that has none. So there's at
+// most one step for every two cells, rounded up, which is far more than the search ever leaves.
+test "a key is legible however many steps it has, and wherever its widest labels fall" {
+  var rng = random.new(1)
+  board = Board(each(Tiling.all).lay(each(Scale.all), edit rng))
+  for step_count in 1..=board.size().ceil_div(2) {
+    expect_legible(crowded_key(board, step_count, shows_counts: true))
+    expect_legible(crowded_key(board, step_count, shows_counts: false))
+  }
 }
