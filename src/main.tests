@@ -1,6 +1,7 @@
 // These tests run the real main on a simulated machine.
 import server/scenarios { CommandResult, read_file, run_command }
 import ./pictures { read_cells, read_foot, read_smallest_print }
+import ./proofreader { expect_legible }
 import ./reader { follow_key, misjudged_cells }
 
 fn with_tool(scene: fn()) { scenarios.run(main, autostart: false, scene) }
@@ -65,8 +66,10 @@ test "a sheet that can't be saved is reported" with scenarios {
 }
 
 test "the key never replaces the sheet" with scenarios {
+  key = each("page.svg", "./page.svg")
   with_tool(() => {
-    expect run_command("--size small -o page.svg --key ./page.svg").exit_code == 2
+    refused = run_command("--size small -o page.svg --key {key}")
+    expect refused.exit_code == 2 and refused.stdout == "" and refused.stderr.contains("sheet")
     expect read_file("page.svg") is some(page) and page.contains("Count the Buried Truffles")
   })
 }
@@ -112,6 +115,29 @@ test "the letters on a large rosette's key are big enough to read" with scenario
   with_tool(() => {
     _ = run_command("--seed 10 --tiling rosette --size large --ending counts --key key.svg")
     expect read_smallest_print(read_file("key.svg") else panic("the key is saved")) >= 6.5
+  })
+}
+
+test "saved pages are true and legible, and only the key has the command" with scenarios {
+  set_time_limit(120s)
+  (seed, options) = each(
+    (6, "--size small"),
+    (10, "--tiling rosette --size large --ending counts"),
+    (7, "--tiling rosette --size large"),
+    (1, "--tiling quilt --size large"),
+    (4_294_967_295, "--size small"),
+  )
+
+  with_tool(() => {
+    expect run_command("--seed {seed} {options} -o sheet.svg -k key.svg") == CommandResult {}
+    sheet_svg = read_file("sheet.svg") else panic("the sheet is saved")
+    key_svg = read_file("key.svg") else panic("the key is saved")
+    follow_key(sheet_svg, key_svg)
+    expect_legible(sheet_svg)
+    expect_legible(key_svg)
+    expect read_foot(sheet_svg) == "Puzzle {seed}" and not sheet_svg.contains("--")
+    expect read_foot(key_svg).starts_with("Puzzle {seed}: truffles --seed {seed} ")
+    expect read_foot(key_svg).contains(options)
   })
 }
 
