@@ -62,6 +62,30 @@ test "a seed repeats its puzzle, and another seed doesn't" {
   expect make(recipe).clues != make(Recipe { ..recipe, seed: 2 }).clues
 }
 
+// A checksum of the boards, counts, answers and steps of a tiling's puzzles, in each size and
+// ending.
+fn fingerprint(tiling: Tiling) -> Int {
+  var sum = 0
+  for scale in Scale.all {
+    for ending in Ending.all {
+      puzzle = make(Recipe { tiling, scale, ending, seed: 7 })
+      numbers = puzzle.board.cells.flat_map(cell => cell.corners.flat_map(at => [at.x, at.y]))
+        + puzzle.clues.counts.map(count => count else -1)
+        + puzzle.key.truffles.map(is_truffle => Int(is_truffle))
+        + puzzle.key.steps
+      for number in numbers { sum = (31 * sum + number).floor_mod(1_000_000_007) }
+    }
+  }
+
+  sum
+}
+
+// An editor may come back for the key of a puzzle that's already in print.
+test "a recipe makes the puzzle that it always has" {
+  set_time_limit(120s)
+  expect Tiling.all.map(fingerprint) == [143_057_422, 608_505_764, 625_882_178]
+}
+
 // Judges a grid such as "##. *..", with # for a count and a star for a truffle.
 fn is_worth(picture: Str, ending: Ending) -> Bool {
   rows = picture.words().list()
