@@ -5,8 +5,8 @@ that mix squares, triangles and octagons. Cells are neighbors if they share a si
 
 Each puzzle has two A4 pages, in SVG. The **sheet** has the board, the rules and pictures of what a
 neighbor is. The **key** numbers the cells in the order they can be decided, and gives the reason for
-each step. A puzzle opens with a comparison of two overlapping counts, and at least a third of its
-steps are comparisons. By default, its last few cells need the total.
+each step, with a guide to the method. A puzzle opens with a comparison of two overlapping counts, and
+at least a third of its steps are comparisons. By default, its last few cells need the total.
 
 ## Running it
 
@@ -60,8 +60,13 @@ SVG. These are **only tested**:
   and no gaps.
 - That the pages show the audited puzzle, with the right letters and sentences. For that, a reader
   (src/reader.tests) is given just the two pages, and solves the sheet by taking the key at its word.
-- That the pictures of neighbors are right, and that the pages are legible. Text widths are estimated,
-  and not measured in a real font.
+- That the key's guide is true. The same reader tries its rule on every pair of counts at every step,
+  and on generated pairs, against what the two counts really decide.
+- That the pictures of neighbors are right.
+- That no print is under 6.5 points on A4, each label stays inside its cell, and no text overlaps. The
+  key's layout is tried with every number of steps that a board allows. Text widths are estimated, and
+  not measured in a real font.
+- That the sheet has no command, and that a recipe makes the same puzzle from one version to the next.
 - That the options are obeyed, and that the key never goes to the sheet's file, except through a pipe.
 - That the search finds a puzzle at all, and that the audit accepts it.
 - That three cells in ten hold a truffle.
