@@ -1,10 +1,7 @@
 # Notes
 
 ## Open questions about the spec
-- **May the guide add an exception to "Any other pair decides nothing"?** Taken at its word, that's false
-  when one of the two counts helps by itself: one that needs 0 empties its open cells, whatever it's
-  paired with. Rule 9 comes first, so the guide goes on "unless one of the two has all its truffles or
-  needs all its open cells".
+None.
 
 ## Rules that must always hold
 1. Every count is exact, under the meaning of neighbor that the sheet pictures.
@@ -17,8 +14,11 @@
 6. I get ahead by comparing overlapping neighborhoods, and not just by reading one count at a time.
 7. Every board mixes squares, triangles and octagons, and cells that look as if they touch do touch.
 8. The same options and seed give the same board, counts, answer and order of steps as they always have.
+   A command without `--grade` makes the same pages as it did before there were grades.
 9. Whatever a page tells me about solving is true if I take it at its word, on any puzzle.
 10. No print on either page is under 6.5 points on A4.
+11. The printed grade is true. If I know that grade's kinds of step, I can finish, with the total if it's
+    given. If I know only the easier kinds, I get stuck with more than six cells open, in whatever order I work.
 
 ## Other rules
 - A puzzle ends on the total unless `--ending counts` is given.
@@ -34,6 +34,7 @@
 - The key's guide says when a comparison works: one count needs more than the other by exactly the number
   of open cells that only it touches, which may be none. Those cells then hold truffles, and the open
   cells that only the other touches are empty. A step names that count first, as in "A needs 0 more than B".
+  Any other pair decides nothing, "unless one of the two has all its truffles or needs all its open cells".
 - A key that uses the total says that only one way to fill the last cells fits both the counts and what
   the total leaves. Other keys don't mention the total.
 - A board looks the same upside down. Its truffles and counts have no symmetry.
@@ -46,3 +47,24 @@
   keeps the sheet, and that counts as a mistake in the options.
 - The exit code is 2 for a mistake in the options, and 1 if a file can't be saved or the search gives up.
   If the sheet is printed to a pipe that has closed, it's 141, and the key isn't saved.
+
+## Rules for grades
+- `--grade` is `gentle`, `tricky` or `fiendish`. Any other value is a mistake, whose message lists the three.
+- The kinds of step, easiest first:
+  1. *Single:* one count has all its truffles, or needs all its open cells.
+  2. *Nested:* a comparison where every open cell of one count also touches the other.
+  3. *Crossing:* a comparison where each count has open cells of its own.
+  4. *Triple:* two counts that share no open cell act as one, with their needs added and their open cells
+     pooled. They're compared, either way round, with a third count that shares an open cell with each.
+     The key says "A needs 1 more than B and C." or "B and C need 1 more than A."
+- The hardest kind is nested in a gentle puzzle, crossing in a tricky one and triple in a fiendish one.
+  At least three steps of that kind begin with more than six cells open. Others may come later.
+- A graded key always takes the easiest kind that would decide a cell anywhere on the board.
+- The total's step is of no kind. It has no bearing on the grade, and isn't in the tally.
+- A puzzle never opens with a triple, but triples count toward the third of steps that are comparisons.
+- Every grade works with every tiling, size and ending, in under ten seconds, on the board that the seed
+  lays without a grade.
+- Both pages show the grade near the title. A fiendish sheet warns that some steps take three counts at
+  once. The key's command ends with the grade's option.
+- A graded key's list names each comparison's kind, and its guide says so. It has a tally of the kinds
+  that it uses. Only a fiendish key mentions the triple, and its guide teaches it.
