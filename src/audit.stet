@@ -1,6 +1,6 @@
 // The last check of a puzzle before it's printed. It shares no reasoning with the solver.
 import ./board { Board }
-import ./comparisons { is_needless_comparison }
+import ./comparisons { has_formation, is_needless_comparison }
 import ./counting { reason_is_true }
 import ./puzzles { Clues, Key, Reason, max_last_cells }
 import ./rules {
@@ -172,13 +172,21 @@ fn is_justified(board: Board, clues: Clues, key: Key, step: Int) -> Bool {
   claim if result { does_as_told(board, key, step) }
   claim if result { rules.names_given_clues(clues, key.reasons[step - 1]) }
   claim if result and key.reasons[step - 1] is :total { step == key.reasons.size }
+  claim if result and key.reasons[step - 1] is :triple(triple) {
+    rules.is_in_formation(board, key, step, triple)
+  }
 
-  match key.reasons[step - 1] {
-    :satisfied(cell) => is_numbered(clues, cell) and is_forced(board, key, step, none, cell)
-    :crowded(cell) => is_numbered(clues, cell) and is_forced(board, key, step, cell, none)
-    :comparison(more, fewer) => is_numbered(clues, more)
-      and is_numbered(clues, fewer)
-      and is_forced(board, key, step, more, fewer)
+  reason = key.reasons[step - 1]
+  match reason {
+    :satisfied(cell) | :crowded(cell) =>
+      is_numbered(clues, cell) and is_forced(board, key, step, reason)
+    :comparison(more, fewer) =>
+      is_numbered(clues, more) and is_numbered(clues, fewer) and is_forced(board, key, step, reason)
+    :triple(triple) => is_numbered(clues, triple.first)
+      and is_numbered(clues, triple.second)
+      and is_numbered(clues, triple.third)
+      and has_formation(board, key, step, triple)
+      and is_forced(board, key, step, reason)
     :total => step == key.reasons.size and is_settled_by_total(board, clues, key)
   }
 }
@@ -187,19 +195,17 @@ fn is_numbered(clues: Clues, cell: Int) -> Bool {
   0 <= cell < clues.counts.size and clues.counts[cell] is not none
 }
 
-// Whether the key puts the count of `more` as far ahead of that of `fewer` as the earlier steps
-// allow, and this step has just the open cells that bear on that lead. Changing any of them would
-// then shrink it, and no other change could make that up. A step that uses one count leaves the
-// other out.
-fn is_forced(board: Board, key: Key, step: Int, more: Int?, fewer: Int?) -> Bool {
+// Whether the key puts one side of the reason as far ahead of the other as the earlier steps allow,
+// and this step has just the open cells that bear on that lead. Changing any of them would then
+// shrink it, and no other change could make that up. A step that uses one count has an empty side.
+fn is_forced(board: Board, key: Key, step: Int, reason: Reason) -> Bool {
   proved require key.steps.size == board.cells.size and key.truffles.size == board.cells.size
-  claim result
-    == every cell in 0..key.steps.size { is_at_extreme(board, key, step, more, fewer, cell) }
+  claim result == every cell in 0..key.steps.size { is_at_extreme(board, key, step, reason, cell) }
   claim if result {
     every layout: List<Bool> {
       if agrees_before(key, layout, step)
-          and lead(board, layout, more, fewer, layout.size)
-            == lead(board, key.truffles, more, fewer, layout.size) {
+          and lead(board, layout, reason, layout.size)
+            == lead(board, key.truffles, reason, layout.size) {
         agrees_before(key, layout, step + 1)
       }
     }
@@ -207,51 +213,55 @@ fn is_forced(board: Board, key: Key, step: Int, more: Int?, fewer: Int?) -> Bool
 
   for cell in 0..board.size() {
     // This is what `key_has_greatest_lead` needs to know.
-    invariant every earlier in 0..cell { is_at_extreme(board, key, step, more, fewer, earlier) }
+    invariant every earlier in 0..cell { is_at_extreme(board, key, step, reason, earlier) }
 
     if key.steps[cell] < step { continue }
-    (adds, subtracts) = (is_counted_by(board, more, cell), is_counted_by(board, fewer, cell))
-    if adds == subtracts {
+    added = weight(board, reason, cell)
+    if added == 0 {
       if key.steps[cell] == step { return false }
-    } else if key.truffles[cell] != adds or key.steps[cell] != step {
+    } else if key.truffles[cell] != (added > 0) or key.steps[cell] != step {
       return false
     }
   }
 
   prove every layout: List<Bool> {
     if agrees_before(key, layout, step)
-        and lead(board, layout, more, fewer, layout.size)
-          == lead(board, key.truffles, more, fewer, layout.size) {
+        and lead(board, layout, reason, layout.size)
+          == lead(board, key.truffles, reason, layout.size) {
       agrees_before(key, layout, step + 1)
     }
   } by {
-    key_has_greatest_lead(board, key, step, more, fewer, layout, board.cells.size)
+    key_has_greatest_lead(board, key, step, reason, layout, board.cells.size)
   }
 
   true
 }
 
-// How far the count of `more` is ahead of that of `fewer`, among the first `limit` cells.
-spec fn lead(board: Board, layout: [Bool], more: Int?, fewer: Int?, limit: Int) -> Int {
-  (if more is some(cell) { truffles_around(board, layout, cell, limit) } else { 0 })
-    - (if fewer is some(cell) { truffles_around(board, layout, cell, limit) } else { 0 })
+// How far one side of the reason is ahead of the other, among the first `limit` cells.
+spec fn lead(board: Board, layout: [Bool], reason: Reason, limit: Int) -> Int {
+  match reason {
+    :satisfied(count) => -truffles_around(board, layout, count, limit)
+    :crowded(count) => truffles_around(board, layout, count, limit)
+    :comparison(more, fewer) =>
+      truffles_around(board, layout, more, limit) - truffles_around(board, layout, fewer, limit)
+    :triple(triple) => {
+      by_third = truffles_around(board, layout, triple.third, limit)
+        - truffles_around(board, layout, triple.first, limit)
+        - truffles_around(board, layout, triple.second, limit)
+      if triple.is_third_ahead { by_third } else { -by_third }
+    }
+    :total => 0
+  }
 }
 
 // What `is_forced` tests of one cell.
-spec fn is_at_extreme(
-  board: Board,
-  key: Key,
-  step: Int,
-  more: Int?,
-  fewer: Int?,
-  cell: Int,
-) -> Bool {
-  (adds, subtracts) = (is_counted_by(board, more, cell), is_counted_by(board, fewer, cell))
+spec fn is_at_extreme(board: Board, key: Key, step: Int, reason: Reason, cell: Int) -> Bool {
+  added = weight(board, reason, cell)
   if cell < 0 or cell >= key.steps.size or key.steps[cell] < step { return true }
-  if adds == subtracts {
+  if added == 0 {
     key.steps[cell] != step
   } else {
-    rules.has_truffle(key.truffles, cell) == adds and key.steps[cell] == step
+    rules.has_truffle(key.truffles, cell) == (added > 0) and key.steps[cell] == step
   }
 }
 
@@ -261,16 +271,14 @@ proof fn key_has_greatest_lead(
   board: Board,
   key: Key,
   step: Int,
-  more: Int?,
-  fewer: Int?,
+  reason: Reason,
   layout: [Bool],
   limit: Int,
 ) {
   require 0 <= limit <= key.steps.size
-  require every cell in 0..limit { is_at_extreme(board, key, step, more, fewer, cell) }
+  require every cell in 0..limit { is_at_extreme(board, key, step, reason, cell) }
 
-  spec shortfall =
-    lead(board, key.truffles, more, fewer, limit) - lead(board, layout, more, fewer, limit)
+  spec shortfall = lead(board, key.truffles, reason, limit) - lead(board, layout, reason, limit)
   claim if agrees_before(key, layout, step) { shortfall >= 0 }
   claim if agrees_before(key, layout, step) and shortfall == 0 {
     every cell in 0..limit {
@@ -281,12 +289,25 @@ proof fn key_has_greatest_lead(
   }
 
   if limit > 0 {
-    key_has_greatest_lead(board, key, step, more, fewer, layout, limit - 1)
+    key_has_greatest_lead(board, key, step, reason, layout, limit - 1)
   }
 }
 
-fn is_counted_by(board: Board, numbered: Int?, cell: Int) -> Bool {
-  numbered is some(center) and board.are_neighbors(center, cell)
+// What a truffle in this cell adds to the reason's lead.
+fn weight(board: Board, reason: Reason, cell: Int) -> Int {
+  match reason {
+    :satisfied(count) => -Int(board.are_neighbors(count, cell))
+    :crowded(count) => Int(board.are_neighbors(count, cell))
+    :comparison(more, fewer) =>
+      Int(board.are_neighbors(more, cell)) - Int(board.are_neighbors(fewer, cell))
+    :triple(triple) => {
+      by_third = Int(board.are_neighbors(triple.third, cell))
+        - Int(board.are_neighbors(triple.first, cell))
+        - Int(board.are_neighbors(triple.second, cell))
+      if triple.is_third_ahead { by_third } else { -by_third }
+    }
+    :total => 0
+  }
 }
 
 fn is_settled_by_total(board: Board, clues: Clues, key: Key) -> Bool {

@@ -1,4 +1,5 @@
-import ./fixtures { Spot, clues_for, clues_of, grid, truffles_of }
+import ./fixtures { Spot, clues_for, clues_of, grid, third_ahead, truffles_of, two_ahead }
+import ./puzzles { Triple }
 import ./solver { solve }
 
 // The key to the counts 1 2 1 above three blank cells.
@@ -110,6 +111,47 @@ test "a comparison has to wait for a count that would help elsewhere" {
   }
 
   expect approve(board, clues, hasty) fails :needless_comparison
+}
+
+test "a triple passes either way round, but not with its sides swapped or a wrong count" {
+  (clues, key) = each(third_ahead(), two_ahead())
+  expect approve(grid(4, 3), clues, key) succeeds
+
+  :triple(triple) = key.reasons[0] else panic("it opens with a triple")
+  var wrong = copy key
+  wrong.reasons[0] = :triple(
+    each(
+      Triple { ..triple, is_third_ahead: not triple.is_third_ahead },
+      Triple { ..triple, first: triple.third, third: triple.first },
+      Triple { ..triple, second: 10 },
+      Triple { ..triple, second: 0 },
+    )
+  )
+
+  expect approve(grid(4, 3), clues, wrong) fails :unjustified_step
+}
+
+// In each, the cells are filled as the triple says, and only its formation is wrong.
+test "a triple is refused if its two share an open cell, or the third misses one of them" {
+  overlapping = Key {
+    truffles: truffles_of("... ..."),
+    steps: [0, 0, 0, 2, 1, 2],
+    reasons: [
+      :triple(Triple { first: 0, second: 2, third: 1, is_third_ahead: true }),
+      :satisfied(1),
+    ],
+  }
+
+  expect approve(grid(3, 2), clues_of("000 ..."), overlapping) fails :unjustified_step
+
+  (first, second) = each((0, 5), (5, 0))
+  apart = Key {
+    truffles: truffles_of("...*.."),
+    steps: [0, 2, 0, 1, 1, 0],
+    reasons: [:triple(Triple { first, second, third: 2, is_third_ahead: true }), :satisfied(0)],
+  }
+
+  expect approve(grid(6, 1), clues_of("0.1..0"), apart) fails :unjustified_step
 }
 
 test "a total that's wrong, missing, not enough or not needed is refused" {

@@ -1,9 +1,9 @@
 // The part of the audit that checks that a step deserves to be called a comparison.
 import ./board { Board }
-import ./puzzles { Clues, Key }
+import ./puzzles { Clues, Key, Triple }
 import ./rules {
-  is_answer, is_open, is_real_if_comparison, leaves_in_doubt, names_given_clues, no_count_helps,
-  numbers_every_cell, obeys_count, shows_count, truffles_around,
+  is_answer, is_in_formation, is_open, is_real_if_comparison, leaves_in_doubt, names_given_clues,
+  no_count_helps, numbers_every_cell, obeys_count, share_open_cell, shows_count, truffles_around,
 }
 
 // Whether the step compares counts that don't overlap, or does so while a single count would help.
@@ -13,9 +13,25 @@ pub fn is_needless_comparison(board: Board, clues: Clues, key: Key, step: Int) -
   claim if not result { is_real_if_comparison(board, clues, key, step) }
 
   :comparison(more, fewer) = key.reasons[step - 1] else return false
-  overlaps =
-    board.neighbors[more].any(near => key.steps[near] >= step and board.are_neighbors(fewer, near))
-  more == fewer or not overlaps or any_count_helps(board, clues, key, step)
+  more == fewer
+    or not overlap(board, key, step, more, fewer)
+    or any_count_helps(board, clues, key, step)
+}
+
+pub fn has_formation(board: Board, key: Key, step: Int, triple: Triple) -> Bool {
+  proved require key.steps.size == board.cells.size
+  claim result == is_in_formation(board, key, step, triple)
+
+  not overlap(board, key, step, triple.first, triple.second)
+    and overlap(board, key, step, triple.third, triple.first)
+    and overlap(board, key, step, triple.third, triple.second)
+}
+
+fn overlap(board: Board, key: Key, step: Int, one: Int, other: Int) -> Bool {
+  proved require key.steps.size == board.cells.size
+  claim result == share_open_cell(board, key, step, one, other)
+
+  board.neighbors[one].any(near => key.steps[near] >= step and board.are_neighbors(other, near))
 }
 
 fn any_count_helps(board: Board, clues: Clues, key: Key, step: Int) -> Bool {

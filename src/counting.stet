@@ -2,8 +2,8 @@
 import ./board { Board, touching }
 import ./puzzles { Clues, Key }
 import ./rules {
-  does_as_told, found_around, has_true_reason, is_answer, names_given_clues, numbers_every_cell,
-  truffles_around,
+  does_as_told, found_around, has_true_reason, is_answer, is_in_formation, names_given_clues,
+  numbers_every_cell, truffles_around,
 }
 
 // If filling a step's cells as its reason says gives exact counts, then the reason was true.
@@ -11,6 +11,7 @@ pub proof fn reason_is_true(board: Board, clues: Clues, key: Key, step: Int) {
   require numbers_every_cell(board, clues, key), is_answer(board, clues, key.truffles)
   require 1 <= step <= key.reasons.size
   require does_as_told(board, key, step), names_given_clues(clues, key.reasons[step - 1])
+  require if key.reasons[step - 1] is :triple(triple) { is_in_formation(board, key, step, triple) }
   claim has_true_reason(board, clues, key, step)
 }
 

@@ -1,6 +1,6 @@
 // Small boards for tests that are worked out by hand.
 import ./board { Board, Cell, Point }
-import ./puzzles { Clues }
+import ./puzzles { Clues, Key, Triple }
 
 // A plain grid of squares, whose cells are in reading order.
 pub fn grid(columns: Int, rows: Int) -> Board {
@@ -24,6 +24,29 @@ pub fn clues_of(picture: Str, total: Int? = none) -> Clues {
 // Reads the same kind of picture, with a star for a truffle.
 pub fn truffles_of(picture: Str) -> List<Bool> {
   picture.replace(" ", "").bytes.map(mark => mark == '*')
+}
+
+// These two open with a triple, one each way round, on a grid of four by three.
+pub fn third_ahead() -> (Clues, Key) {
+  triple = Triple { first: 3, second: 4, third: 1, is_third_ahead: true }
+  key = Key {
+    truffles: truffles_of(".... .**. ...*"),
+    steps: [3, 0, 3, 0, 0, 2, 2, 1, 1, 1, 0, 2],
+    reasons: [:triple(triple), :crowded(10), :satisfied(1)],
+  }
+
+  (clues_of(".2.1 1... ..3."), key)
+}
+
+pub fn two_ahead() -> (Clues, Key) {
+  triple = Triple { first: 7, second: 8, third: 1, is_third_ahead: false }
+  key = Key {
+    truffles: truffles_of("..** *... .*.*"),
+    steps: [1, 0, 3, 1, 3, 2, 2, 0, 0, 1, 0, 1],
+    reasons: [:triple(triple), :satisfied(10), :crowded(1)],
+  }
+
+  (clues_of(".2.. ...3 2.2."), key)
 }
 
 pub type Spot = truffle | blank | numbered

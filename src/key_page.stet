@@ -6,7 +6,7 @@ import ./drawing {
   Area, Position, Room, View, centered_text, content_width, faint_ink, ink, label, margin, number,
   page_height, page_width,
 }
-import ./puzzles { Clues }
+import ./puzzles { Clues, Triple }
 import ./rules { found_in_all, needs, shows_count }
 
 const board_top = 201.0
@@ -149,6 +149,16 @@ fn explain(puzzle: Puzzle, step: Int) -> Text {
     :comparison(more, fewer) => {
       lead = still_needed(puzzle, more, step) - still_needed(puzzle, fewer, step)
       "{name_of(clues, more)} needs {lead} more than {name_of(clues, fewer)}."
+    }
+    :triple(Triple { first, second, third, is_third_ahead }) => {
+      (two, one) = ("{name_of(clues, first)} and {name_of(clues, second)}", name_of(clues, third))
+      pooled = still_needed(puzzle, first, step) + still_needed(puzzle, second, step)
+      lead = still_needed(puzzle, third, step) - pooled
+      if is_third_ahead {
+        "{one} needs {lead} more than {two}."
+      } else {
+        "{two} need {-lead} more than {one}."
+      }
     }
     :total =>
       "The total leaves {still_buried(puzzle, step)} for these {key.cells_of(step).size} cells."

@@ -1,6 +1,6 @@
 import random
 import ./board { Board }
-import ./fixtures { clues_of, grid }
+import ./fixtures { clues_of, grid, third_ahead, two_ahead }
 import ./maker { Recipe }
 import ./pictures { read_cells, read_guide }
 import ./proofreader { expect_legible }
@@ -23,6 +23,15 @@ test "each kind of step is put in words" {
   expect explanations(3, 2, clues_of("111 ..."))[0] == "A needs 0 more than B."
   expect explanations(5, 1, clues_of(".1.1.", total: 2))
     == ["The total leaves 2 for these 3 cells."]
+}
+
+test "a triple is put in words, either way round" {
+  ((clues, key), sentence) = each(
+    (third_ahead(), "A needs 0 more than B and C."),
+    (two_ahead(), "B and C need 3 more than A."),
+  )
+
+  expect explain(audit.approve(grid(4, 3), clues, key), 1) == sentence
 }
 
 test "the page says when a comparison works, and which side gets the truffles" {

@@ -24,7 +24,8 @@ pub fn make(recipe: Recipe) -> Puzzle {
   // It opens with a comparison, and at least a third of its steps are comparisons.
   claim if succeeds { result.key.reasons.first() is some(:comparison(_, _)) }
   claim if succeeds {
-    3 * result.key.reasons.count(reason => reason is :comparison(_, _)) >= result.key.reasons.size
+    3 * result.key.reasons.count(reason => reason is :comparison(_, _) | :triple(_))
+      >= result.key.reasons.size
   }
 
   // No count is a 0.

@@ -18,8 +18,14 @@ pub type Reason =
   // To get as far ahead of `fewer` as it has to, `more` needs every undecided neighbor that they
   // don't share. So those hold truffles, and the ones that only `fewer` has are empty.
   | comparison(more: Int, fewer: Int)
+  // The same, with two counts on one side.
+  | triple(Triple)
   // Of the ways to fill the last few cells that fit the counts, only one makes the total.
   | total
+
+// `first` and `second` share no open cell, so they act as one count. `third` shares an open cell
+// with each, and is compared with the two together.
+pub data Triple { first: Int, second: Int, third: Int, is_third_ahead: Bool }
 
 // The answer, and the way to it.
 pub data Key {
@@ -32,7 +38,9 @@ pub fn Key.truffle_count(self) -> Int { @truffles.count(is_truffle => is_truffle
 
 pub fn Key.uses_total(self) -> Bool { @reasons.last() == Reason.total }
 
-pub fn Key.comparison_count(self) -> Int { @reasons.count(reason => reason is :comparison(_, _)) }
+pub fn Key.comparison_count(self) -> Int {
+  @reasons.count(reason => reason is :comparison(_, _) | :triple(_))
+}
 
 // Returns the cells that a step decides.
 pub fn Key.cells_of(self, step: Int) -> List<Int> {

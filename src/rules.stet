@@ -2,7 +2,7 @@
 //
 // A *layout* says of each cell whether it holds a truffle.
 import ./board { Board }
-import ./puzzles { Clues, Key, Reason }
+import ./puzzles { Clues, Key, Reason, Triple }
 
 pub spec fn has_truffle(layout: [Bool], cell: Int) -> Bool {
   0 <= cell < layout.size and layout[cell]
@@ -61,6 +61,9 @@ pub spec fn obeys_reason(board: Board, clues: Clues, layout: [Bool], reason: Rea
     :satisfied(cell) | :crowded(cell) => obeys_count(board, clues, layout, cell)
     :comparison(more, fewer) =>
       obeys_count(board, clues, layout, more) and obeys_count(board, clues, layout, fewer)
+    :triple(triple) => obeys_count(board, clues, layout, triple.first)
+      and obeys_count(board, clues, layout, triple.second)
+      and obeys_count(board, clues, layout, triple.third)
     :total => is_answer(board, clues, layout)
   }
 }
@@ -84,6 +87,9 @@ pub spec fn names_given_clues(clues: Clues, reason: Reason) -> Bool {
   match reason {
     :satisfied(count) | :crowded(count) => shows_count(clues, count)
     :comparison(more, fewer) => shows_count(clues, more) and shows_count(clues, fewer)
+    :triple(triple) => shows_count(clues, triple.first)
+      and shows_count(clues, triple.second)
+      and shows_count(clues, triple.third)
     :total => clues.total is not none
   }
 }
@@ -91,6 +97,20 @@ pub spec fn names_given_clues(clues: Clues, reason: Reason) -> Bool {
 // A cell is *open* at a step if no earlier step has decided it.
 pub spec fn is_open(key: Key, step: Int, cell: Int) -> Bool {
   0 <= cell < key.steps.size and key.steps[cell] >= step
+}
+
+// Two counts have an open neighbor in common.
+pub spec fn share_open_cell(board: Board, key: Key, step: Int, one: Int, other: Int) -> Bool {
+  any cell in 0..key.steps.size {
+    is_open(key, step, cell) and board.are_neighbors(one, cell) and board.are_neighbors(other, cell)
+  }
+}
+
+// The two that act as one share no open cell, and the third shares one with each.
+pub spec fn is_in_formation(board: Board, key: Key, step: Int, triple: Triple) -> Bool {
+  not share_open_cell(board, key, step, triple.first, triple.second)
+    and share_open_cell(board, key, step, triple.third, triple.first)
+    and share_open_cell(board, key, step, triple.third, triple.second)
 }
 
 // What a reason tells the reader to put in an open cell, or none if it says nothing of that cell.
@@ -103,6 +123,12 @@ spec fn told_by(board: Board, key: Key, reason: Reason, cell: Int) -> Bool? {
       (is_by_more, is_by_fewer) =
         (board.are_neighbors(more, cell), board.are_neighbors(fewer, cell))
       if is_by_more != is_by_fewer { is_by_more } else { none }
+    }
+    :triple(triple) => {
+      is_by_third = board.are_neighbors(triple.third, cell)
+      is_pooled =
+        board.are_neighbors(triple.first, cell) or board.are_neighbors(triple.second, cell)
+      if is_by_third != is_pooled { is_by_third == triple.is_third_ahead } else { none }
     }
     :total => has_truffle(key.truffles, cell)
   }
@@ -155,6 +181,14 @@ pub spec fn open_around(
   open_around(board, key, step, cell, away_from, near) + Int(is_counted)
 }
 
+// Counts the open cells that only the side of a triple that's ahead touches.
+pub spec fn open_ahead(board: Board, key: Key, step: Int, triple: Triple, limit: Int) -> Int {
+  if limit <= 0 { return 0 }
+  cell = limit - 1
+  is_counted = is_open(key, step, cell) and told_by(board, key, :triple(triple), cell) is some(true)
+  open_ahead(board, key, step, triple, cell) + Int(is_counted)
+}
+
 // What a count *needs* at a step: the number that it shows, less the truffles found around it.
 pub spec fn needs(board: Board, clues: Clues, key: Key, step: Int, count: Int) -> Int {
   shown = if shows_count(clues, count) { clues.counts[count] else 0 } else { 0 }
@@ -172,6 +206,14 @@ pub spec fn has_true_reason(board: Board, clues: Clues, key: Key, step: Int) -> 
     :comparison(more, fewer) => needs(board, clues, key, step, more)
         - needs(board, clues, key, step, fewer)
       == open_around(board, key, step, more, fewer, size)
+    :triple(triple) => {
+      lead = needs(board, clues, key, step, triple.third)
+        - needs(board, clues, key, step, triple.first)
+        - needs(board, clues, key, step, triple.second)
+      is_in_formation(board, key, step, triple)
+        and open_ahead(board, key, step, triple, size)
+          == if triple.is_third_ahead { lead } else { -lead }
+    }
     :total => true
   }
 }
@@ -206,11 +248,9 @@ pub spec fn no_count_helps(board: Board, clues: Clues, key: Key, step: Int) -> B
 // If the step is called a comparison, its two counts share an open cell, and it had to be made.
 pub spec fn is_real_if_comparison(board: Board, clues: Clues, key: Key, step: Int) -> Bool {
   if 1 <= step <= key.reasons.size and key.reasons[step - 1] is :comparison(more, fewer) {
-    more != fewer and no_count_helps(board, clues, key, step) and any cell in 0..key.steps.size {
-      is_open(key, step, cell)
-        and board.are_neighbors(more, cell)
-        and board.are_neighbors(fewer, cell)
-    }
+    more != fewer
+      and no_count_helps(board, clues, key, step)
+      and share_open_cell(board, key, step, more, fewer)
   } else {
     true
   }
