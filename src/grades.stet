@@ -1,0 +1,50 @@
+// How hard a step is, and how hard a puzzle is.
+import ./board { Board }
+import ./puzzles { Key, max_last_cells }
+
+// The kinds of step, easiest first. The total's step is of none of them.
+pub type Kind = single | nested | crossing | triple
+
+pub fn Kind.is_easier_than(self, other: Kind) -> Bool { Int(self) < Int(other) }
+
+pub table Grade | title: Str | hardest: Kind {
+  gentle        | "Gentle"   | :nested
+  tricky        | "Tricky"   | :crossing
+  fiendish      | "Fiendish" | :triple
+}
+
+// How many hard steps a puzzle needs to earn its grade.
+pub const min_hard_steps = 3
+
+pub fn kind_of_step(board: Board, key: Key, step: Int) -> Kind? {
+  match key.reasons[step - 1] {
+    :satisfied(_) | :crowded(_) => :single
+    :comparison(more, fewer) => kind_of_pair(board, key, step, more, fewer)
+    :triple(_) => :triple
+    :total => none
+  }
+}
+
+// The kind of step that it would be to compare these two counts.
+pub fn kind_of_pair(board: Board, key: Key, step: Int, one: Int, other: Int) -> Kind {
+  is_nested = lies_within(board, key, step, one, other) or lies_within(board, key, step, other, one)
+  if is_nested { :nested } else { :crossing }
+}
+
+fn lies_within(board: Board, key: Key, step: Int, inner: Int, outer: Int) -> Bool {
+  board.neighbors[inner].all(near => key.steps[near] < step or board.neighbors[outer].has(near))
+}
+
+// A *hard step* is of the grade's hardest kind, and comes too early for the reader to get around it
+// by trying every way to fill the last cells.
+pub fn hard_step_count(board: Board, key: Key, grade: Grade) -> Int {
+  var count = 0
+  for step in 1..key.reasons.size + 1 {
+    if kind_of_step(board, key, step) == grade.hardest
+        and key.steps.count(decided_at => decided_at >= step) > max_last_cells {
+      count += 1
+    }
+  }
+
+  count
+}
