@@ -1,13 +1,15 @@
 // Solves a puzzle as a reader would, from its clues alone and with no guesses. It always takes the
 // easiest kind of step that's available, so a comparison in its key is one that had to be made.
 import ./board { Board }
-import ./puzzles { Clues, Key, Reason, max_last_cells }
+import ./grades { Grade, Kind }
+import ./puzzles { Clues, Key, Reason, Triple, max_last_cells }
 
-// Returns none if it gets stuck. The clues must be true of some way to bury truffles.
-pub fn solve(board: Board, clues: Clues) -> Key? {
+// Returns none if it gets stuck. The clues must be true of some way to bury truffles. With a
+// grade, it knows just that grade's kinds of step.
+pub fn solve(board: Board, clues: Clues, grade: Grade? = none) -> Key? {
   var solver = Solver(board, clues)
   while solver.open_count > 0 {
-    if solver.use_single_count() or solver.use_comparison() { continue }
+    if solver.use_single_count() or solver.use_several_counts(grade) { continue }
     if not solver.use_total(try clues.total) { return none }
   }
 
@@ -18,7 +20,8 @@ pub fn solve(board: Board, clues: Clues) -> Key? {
 type Tally {
   needed: Int,
   open: Int,
-  is_compared: Bool = false,  // No comparison helped, and nothing around it has changed since.
+  // No comparison of this kind or an easier one helped, and nothing around it has changed since.
+  compared_up_to: Kind = :single,
 }
 
 fn Tally.is_decisive(self) -> Bool { @open > 0 and (@needed == 0 or @needed == @open) }
@@ -65,11 +68,30 @@ fn Solver.use_single_count(edit self) -> Bool {
   true
 }
 
-fn Solver.use_comparison(edit self) -> Bool {
-  (more, fewer) = @find_comparison() else return false
+fn Solver.use_several_counts(edit self, grade: Grade?) -> Bool {
+  match grade {
+    none => @use_comparison(:crossing)  // It takes the first that it finds, nested or not.
+    some(:gentle) => @use_comparison(:nested)
+    some(:tricky) => @use_comparison(:nested) or @use_comparison(:crossing)
+    some(:fiendish) => @use_comparison(:nested) or @use_comparison(:crossing) or @use_triple()
+  }
+}
+
+fn Solver.use_comparison(edit self, hardest: Kind) -> Bool {
+  (more, fewer) = @find_comparison(hardest) else return false
   @key.reasons.push(:comparison(more, fewer))
-  @decide_around(more, is_truffle: true, away_from: fewer)
-  @decide_around(fewer, is_truffle: false, away_from: more)
+  @decide_around(more, is_truffle: true, away_from: [fewer])
+  @decide_around(fewer, is_truffle: false, away_from: [more])
+  true
+}
+
+fn Solver.use_triple(edit self) -> Bool {
+  triple = @find_triple() else return false
+  Triple { first, second, third, is_third_ahead } = triple
+  @key.reasons.push(:triple(triple))
+  @decide_around(third, is_truffle: is_third_ahead, away_from: [first, second])
+  @decide_around(first, is_truffle: not is_third_ahead, away_from: [third])
+  @decide_around(second, is_truffle: not is_third_ahead, away_from: [third])
   true
 }
 
@@ -101,34 +123,35 @@ fn Solver.completes_every_count(self, new_truffles: [Int]) -> Bool {
 }
 
 // Returns the two cells of a `Reason.comparison`.
-fn Solver.find_comparison(edit self) -> (Int, Int)? {
+fn Solver.find_comparison(edit self, hardest: Kind) -> (Int, Int)? {
   for at in 0..@numbered.size {
     cell = @numbered[at]
-    if @tally(cell).is_compared { continue }
-    if @compare_with_others(cell) is some(pair) { return pair }
-    if edit @tallies[cell] is some(tally) { tally.is_compared = true }
+    if not @tally(cell).compared_up_to.is_easier_than(hardest) { continue }
+    if @compare_with_others(cell, hardest) is some(pair) { return pair }
+    if edit @tallies[cell] is some(tally) { tally.compared_up_to = hardest }
   }
 
   none
 }
 
 // Tries each numbered cell that shares an open neighbor with this one.
-fn Solver.compare_with_others(self, cell: Int) -> (Int, Int)? {
+fn Solver.compare_with_others(self, cell: Int, hardest: Kind) -> (Int, Int)? {
   for near in @board.neighbors[cell] {
     if not @is_open[near] { continue }
     for other in @board.neighbors[near] {
       if other == cell or @tallies[other] is none { continue }
-      if @compare(cell, other) is some(pair) { return pair }
+      if @compare(cell, other, hardest) is some(pair) { return pair }
     }
   }
 
   none
 }
 
-fn Solver.compare(self, first: Int, second: Int) -> (Int, Int)? {
-  shared = @board.neighbors[first].count(near => @is_open[near] and @is_beside(second, near))
+fn Solver.compare(self, first: Int, second: Int, hardest: Kind) -> (Int, Int)? {
+  shared = @shared_count(first, second)
   (only_first, only_second) = (@tally(first).open - shared, @tally(second).open - shared)
   if only_first + only_second == 0 { return none }
+  if hardest is :nested and only_first > 0 and only_second > 0 { return none }
 
   lead = @tally(first).needed - @tally(second).needed
   if lead == only_first { return (first, second) }
@@ -136,12 +159,62 @@ fn Solver.compare(self, first: Int, second: Int) -> (Int, Int)? {
   none
 }
 
+fn Solver.find_triple(self) -> Triple? {
+  for third in @numbered {
+    partners = @partners(third)
+    for at, first in partners {
+      for second in partners[at + 1..] {
+        if @compare_three(first, second, third) is some(triple) { return triple }
+      }
+    }
+  }
+
+  none
+}
+
+// A numbered cell that shares some open neighbors with another.
+type Partner { cell: Int, shared: Int }
+
+// Returns them in reading order.
+fn Solver.partners(self, cell: Int) -> List<Partner> {
+  var partners = List<Partner>()
+  for near in @board.neighbors[cell] {
+    if not @is_open[near] { continue }
+    for other in @board.neighbors[near] {
+      if other == cell or @tallies[other] is none { continue }
+      match partners.find_where(partner => partner.cell == other) {
+        some(at) => partners[at].shared += 1
+        none => partners.push(Partner { cell: other, shared: 1 })
+      }
+    }
+  }
+
+  partners.sort_by(partner => partner.cell)
+  partners
+}
+
+fn Solver.compare_three(self, first: Partner, second: Partner, third: Int) -> Triple? {
+  shared = first.shared + second.shared
+  only_third = @tally(third).open - shared
+  only_pooled = @tally(first.cell).open + @tally(second.cell).open - shared
+  if only_third + only_pooled == 0 { return none }
+
+  lead = @tally(third).needed - @tally(first.cell).needed - @tally(second.cell).needed
+  if lead != only_third and -lead != only_pooled { return none }
+  if @shared_count(first.cell, second.cell) > 0 { return none }
+  Triple { first: first.cell, second: second.cell, third, is_third_ahead: lead == only_third }
+}
+
+fn Solver.shared_count(self, first: Int, second: Int) -> Int {
+  @board.neighbors[first].count(near => @is_open[near] and @is_beside(second, near))
+}
+
 fn Solver.is_beside(self, cell: Int, other: Int) -> Bool { @board.neighbors[cell].has(other) }
 
 // Decides a cell's open neighbors, apart from those that it shares with `away_from`.
-fn Solver.decide_around(edit self, cell: Int, is_truffle: Bool, away_from: Int? = none) {
+fn Solver.decide_around(edit self, cell: Int, is_truffle: Bool, away_from: [Int] = []) {
   for near in @board.neighbors[cell] {
-    is_shared = away_from is some(other) and @is_beside(other, near)
+    is_shared = away_from.any(other => @is_beside(other, near))
     if @is_open[near] and not is_shared { @decide(near, is_truffle) }
   }
 }

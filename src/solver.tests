@@ -1,4 +1,6 @@
-import ./fixtures { Spot, all_answers, clues_for, clues_of, grid, truffles_of }
+import ./fixtures {
+  Spot, all_answers, clues_for, clues_of, grid, third_ahead, truffles_of, two_ahead,
+}
 
 test "one count decides its neighbors" {
   expect solve(grid(4, 1), clues_of("0.1.")) == Key {
@@ -51,4 +53,30 @@ test "whatever it solves has just that answer" (spots: [Spot; 12]) {
   key = solve(board, clues) else return
   expect all_answers(board, clues) == [key.truffles]
   expect key.reasons.has(:total) == (all_answers(board, counts_alone).size > 1)
+}
+
+test "only the fiendish grade knows the triple, and it knows it either way round" {
+  (clues, key) = each(third_ahead(), two_ahead())
+  expect solve(grid(4, 3), clues, :fiendish) == key
+  expect solve(grid(4, 3), clues, each(none, Grade.gentle, Grade.tricky)) is none
+}
+
+test "the gentle grade knows a nested comparison, but not a crossing one" {
+  expect solve(grid(3, 2), clues_of(each("121 ...", "111 ...")), :gentle) is not none
+  expect solve(grid(5, 2), clues_of("..... .313."), :gentle) is none
+  expect solve(grid(5, 2), clues_of("..... .313."), :tricky) is not none
+}
+
+test "with a grade, it passes over a crossing comparison for a nested one further on" {
+  (board, clues) = (grid(6, 2), clues_of("...... .32121"))
+  expect solve(board, clues)?.reasons.first() == Reason.comparison(more: 8, fewer: 9)
+  expect solve(board, clues, each(Grade.all))?.reasons.first()
+    == Reason.comparison(more: 10, fewer: 11)
+}
+
+test "whatever it solves at a grade has just that answer" (spots: [Spot; 12], grade: Grade) {
+  board = grid(4, 3)
+  clues = Clues { ..clues_for(board, spots), total: spots.count(spot => spot is :truffle) }
+  key = solve(board, clues, grade) else return
+  expect all_answers(board, clues) == [key.truffles]
 }
