@@ -136,19 +136,15 @@ fn Solver.find_comparison(edit self, hardest: Kind) -> (Int, Int)? {
 
 // Tries each numbered cell that shares an open neighbor with this one.
 fn Solver.compare_with_others(self, cell: Int, hardest: Kind) -> (Int, Int)? {
-  for near in @board.neighbors[cell] {
-    if not @is_open[near] { continue }
-    for other in @board.neighbors[near] {
-      if other == cell or @tallies[other] is none { continue }
-      if @compare(cell, other, hardest) is some(pair) { return pair }
-    }
+  for partner in @partners(cell) {
+    if @compare(cell, partner, hardest) is some(pair) { return pair }
   }
 
   none
 }
 
-fn Solver.compare(self, first: Int, second: Int, hardest: Kind) -> (Int, Int)? {
-  shared = @shared_count(first, second)
+fn Solver.compare(self, first: Int, partner: Partner, hardest: Kind) -> (Int, Int)? {
+  Partner { cell: second, shared } = partner
   (only_first, only_second) = (@tally(first).open - shared, @tally(second).open - shared)
   if only_first + only_second == 0 { return none }
   if hardest is :nested and only_first > 0 and only_second > 0 { return none }
@@ -161,7 +157,7 @@ fn Solver.compare(self, first: Int, second: Int, hardest: Kind) -> (Int, Int)? {
 
 fn Solver.find_triple(self) -> Triple? {
   for third in @numbered {
-    partners = @partners(third)
+    partners = @partners(third).sorted_by(partner => partner.cell)
     for at, first in partners {
       for second in partners[at + 1..] {
         if @compare_three(first, second, third) is some(triple) { return triple }
@@ -175,7 +171,7 @@ fn Solver.find_triple(self) -> Triple? {
 // A numbered cell that shares some open neighbors with another.
 type Partner { cell: Int, shared: Int }
 
-// Returns them in reading order.
+// Their order decides which comparison is found first, so changing it would change every puzzle.
 fn Solver.partners(self, cell: Int) -> List<Partner> {
   var partners = List<Partner>()
   for near in @board.neighbors[cell] {
@@ -189,7 +185,6 @@ fn Solver.partners(self, cell: Int) -> List<Partner> {
     }
   }
 
-  partners.sort_by(partner => partner.cell)
   partners
 }
 
@@ -201,12 +196,12 @@ fn Solver.compare_three(self, first: Partner, second: Partner, third: Int) -> Tr
 
   lead = @tally(third).needed - @tally(first.cell).needed - @tally(second.cell).needed
   if lead != only_third and -lead != only_pooled { return none }
-  if @shared_count(first.cell, second.cell) > 0 { return none }
+  if @share_open_cell(first.cell, second.cell) { return none }
   Triple { first: first.cell, second: second.cell, third, is_third_ahead: lead == only_third }
 }
 
-fn Solver.shared_count(self, first: Int, second: Int) -> Int {
-  @board.neighbors[first].count(near => @is_open[near] and @is_beside(second, near))
+fn Solver.share_open_cell(self, first: Int, second: Int) -> Bool {
+  @board.neighbors[first].any(near => @is_open[near] and @is_beside(second, near))
 }
 
 fn Solver.is_beside(self, cell: Int, other: Int) -> Bool { @board.neighbors[cell].has(other) }
