@@ -2,6 +2,8 @@
 import ./board { Board }
 import ./comparisons { has_formation, is_needless_comparison }
 import ./counting { reason_is_true }
+import ./grades { Grade }
+import ./grading { deserves_grade }
 import ./puzzles { Clues, Key, Reason, max_last_cells }
 import ./rules {
   agrees_before, needs_no_guess, numbers_every_cell, is_answer, obeys_count, obeys_counts,
@@ -9,7 +11,12 @@ import ./rules {
 }
 
 // A puzzle that has passed the audit, which is the only way to make one.
-pub type Puzzle { pub readonly board: Board, pub readonly clues: Clues, pub readonly key: Key }
+pub type Puzzle {
+  pub readonly board: Board,
+  pub readonly clues: Clues,
+  pub readonly key: Key,
+  pub readonly grade: Grade?,
+}
   // Every count is exact, no numbered cell holds a truffle, and any total is right.
   claim is_answer(@board, @clues, @key.truffles)
   // There's no other answer.
@@ -66,12 +73,20 @@ pub type Flaw =
   | unjustified_step
   | needless_comparison
   | needless_total
+  | wrong_grade
 
-pub fn approve(take board: Board, take clues: Clues, take key: Key) -> Puzzle {
+pub fn approve(
+  take board: Board,
+  take clues: Clues,
+  take key: Key,
+  grade: Grade? = none,
+) -> Puzzle {
   // It passes the puzzle on as it was given.
   claim if succeeds {
     result.board.cells == old board.cells and result.clues == old clues and result.key == old key
   }
+
+  claim if succeeds { result.grade == grade }
 
   if not is_numbered_in_order(board, clues, key) { fail Flaw.misnumbered }
   if not has_right_counts(board, clues, key.truffles) { fail Flaw.wrong_count }
@@ -90,6 +105,9 @@ pub fn approve(take board: Board, take clues: Clues, take key: Key) -> Puzzle {
   }
 
   if clues.total is not none and not is_total_needed(board, clues, key) { fail Flaw.needless_total }
+  if grade is some(claimed) and not deserves_grade(board, clues, key, claimed) {
+    fail Flaw.wrong_grade
+  }
 
   prove every layout: List<Bool> {
     if is_answer(board, clues, layout) { layout == key.truffles }
@@ -97,7 +115,7 @@ pub fn approve(take board: Board, take clues: Clues, take key: Key) -> Puzzle {
     answers_follow_key(board, clues, key, layout, key.reasons.size)
   }
 
-  Puzzle { board, clues, key }
+  Puzzle { board, clues, key, grade }
 }
 
 // Any answer agrees with the key on the numbered cells, and then on each step's cells in turn.

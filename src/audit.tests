@@ -1,3 +1,4 @@
+import ./board { Cell, Point }
 import ./fixtures { Spot, clues_for, clues_of, grid, third_ahead, truffles_of, two_ahead }
 import ./puzzles { Triple }
 import ./solver { solve }
@@ -184,4 +185,98 @@ test "it accepts every key that the solver finds" (spots: [Spot; 12]) {
   with_total = Clues { ..counts_alone, total: spots.count(spot => spot is :truffle) }
   clues = if solve(board, counts_alone) is none { with_total } else { counts_alone }
   if solve(board, clues) is some(key) { expect approve(board, clues, key).key == key }
+}
+
+// Sets small puzzles side by side, far enough apart that no cell of one touches another.
+fn side_by_side(parts: [Part]) -> (Board, Clues) {
+  var cells = List<Cell>(), counts = List<Int?>()
+  for at, part in parts {
+    rows = part.picture.words().list()
+    for cell in grid(rows[0].size, rows.size).cells {
+      cells.push(Cell {
+        ..cell,
+        corners: cell.corners.map(corner => Point { ..corner, x: corner.x + 10 * at }),
+      })
+    }
+
+    counts += clues_of(part.picture).counts
+  }
+
+  (Board(cells), Clues { counts })
+}
+
+// Each takes one step of its own kind, and then only singles. `either` can open with a crossing
+// comparison, or with a nested one.
+table Part | picture: Str {
+  nested   | "121 ..."
+  crossing | "..... .313."
+  triple   | ".2.. ...3 2.2."
+  either   | "...... .32121"
+}
+
+// Solves the parts with the kinds of step that `known` has, and audits the key at `grade`.
+fn passes_as(grade: Grade, parts: [Part], known: Grade? = :fiendish) -> Bool {
+  (board, clues) = side_by_side(parts)
+  key = solve(board, clues, known) else panic("it's solved")
+  _ = approve(board, clues, key, grade) catch :wrong_grade { return false }
+  true
+}
+
+test "a puzzle passes at its own grade, and at no other" {
+  (parts, grade): (List<Part>, Grade) = each(
+    ([:nested, :nested, :nested, :nested, :nested], :gentle),
+    ([:nested, :nested, :nested, :crossing, :crossing, :crossing], :tricky),
+    ([:crossing, :crossing, :crossing, :triple, :triple, :triple], :fiendish),
+  )
+
+  expect Grade.all.filter(claimed => passes_as(claimed, parts)) == [grade]
+}
+
+test "two hard steps aren't enough, even with a third when six cells are open" {
+  expect not passes_as(:fiendish, [:crossing, :triple, :triple])
+  expect not passes_as(:gentle, [:nested, :nested, :nested, :nested])
+}
+
+test "a key that passes over an easier kind of step has no grade" {
+  parts: List<Part> =
+    each([:crossing, :crossing, :crossing, :nested], [:either, :crossing, :crossing, :crossing])
+  expect passes_as(:tricky, parts)
+  expect not passes_as(:tricky, parts, known: none)
+}
+
+// Joins the parts' own keys, so that each part is finished before the next is begun.
+fn key_in_turn(parts: [Part]) -> Key {
+  var whole = Key { truffles: [], steps: [], reasons: [] }
+  for part in parts {
+    (board, clues) = side_by_side([part])
+    key = solve(board, clues, :fiendish) else panic("it's solved")
+    (skipped, done) = (whole.steps.size, whole.reasons.size)
+    whole.truffles += key.truffles
+    whole.steps += key.steps.map(step => if step == 0 { 0 } else { done + step })
+    whole.reasons += key.reasons.map(reason => match reason {
+      :satisfied(count) => Reason.satisfied(skipped + count)
+      :crowded(count) => Reason.crowded(skipped + count)
+      :comparison(more, fewer) => Reason.comparison(skipped + more, skipped + fewer)
+      :triple(triple) => Reason.triple(Triple {
+        ..triple,
+        first: skipped + triple.first,
+        second: skipped + triple.second,
+        third: skipped + triple.third,
+      })
+      :total => Reason.total
+    })
+  }
+
+  whole
+}
+
+test "a triple has to wait for any comparison that would help elsewhere" {
+  easier = each(Part.nested, Part.crossing)
+  patient: List<Part> = [easier, :triple, :triple, :triple]
+  (board, clues) = side_by_side(patient)
+  expect approve(board, clues, key_in_turn(patient), :fiendish) succeeds
+
+  hasty: List<Part> = [:triple, easier, :triple, :triple]
+  (other_board, other_clues) = side_by_side(hasty)
+  expect approve(other_board, other_clues, key_in_turn(hasty), :fiendish) fails :wrong_grade
 }

@@ -34,7 +34,7 @@ fn overlap(board: Board, key: Key, step: Int, one: Int, other: Int) -> Bool {
   board.neighbors[one].any(near => key.steps[near] >= step and board.are_neighbors(other, near))
 }
 
-fn any_count_helps(board: Board, clues: Clues, key: Key, step: Int) -> Bool {
+pub fn any_count_helps(board: Board, clues: Clues, key: Key, step: Int) -> Bool {
   proved require numbers_every_cell(board, clues, key) and is_answer(board, clues, key.truffles)
   proved require step >= 1
   claim if not result { no_count_helps(board, clues, key, step) }
