@@ -7,10 +7,12 @@ pub type Kind = single | nested | crossing | triple
 
 pub fn Kind.is_easier_than(self, other: Kind) -> Bool { Int(self) < Int(other) }
 
-pub table Grade | title: Str | hardest: Kind {
-  gentle        | "Gentle"   | :nested
-  tricky        | "Tricky"   | :crossing
-  fiendish      | "Fiendish" | :triple
+// `max_steps` is how many the key's page has room for, beside that grade's guide and a large
+// rosette.
+pub table Grade | title: Str | hardest: Kind | max_steps: Int {
+  gentle        | "Gentle"   | :nested       | 78
+  tricky        | "Tricky"   | :crossing     | 75
+  fiendish      | "Fiendish" | :triple       | 66
 }
 
 // How many hard steps a puzzle needs to earn its grade.

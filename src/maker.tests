@@ -17,10 +17,13 @@ fn expect_good_pages(puzzle: Puzzle) {
 fn expect_good_puzzle(recipe: Recipe) {
   puzzle = make(recipe)
   expect_good_pages(puzzle)
+  expect_good_steps(puzzle, recipe)
+}
 
+fn expect_good_steps(puzzle: Puzzle, recipe: Recipe) {
   reasons = puzzle.key.reasons
   expect reasons[0] is :comparison(_, _)
-  expect 3 * reasons.count(reason => reason is :comparison(_, _)) >= reasons.size
+  expect 3 * reasons.count(reason => reason is :comparison(_, _) | :triple(_)) >= reasons.size
   expect not puzzle.clues.counts.has(0)
   expect puzzle.key.truffle_count() == 3 * puzzle.board.size() / 10
 
@@ -31,7 +34,7 @@ fn expect_good_puzzle(recipe: Recipe) {
 
   expect puzzle.clues.total == puzzle.key.truffle_count()
   expect reasons.find(Reason.total) == reasons.size - 1
-  expect solver.solve(puzzle.board, Clues { ..puzzle.clues, total: none }) is none
+  expect solver.solve(puzzle.board, Clues { ..puzzle.clues, total: none }, recipe.grade) is none
   for cell in puzzle.key.cells_of(reasons.size) {
     expect puzzle.board.neighbors[cell].any(near => puzzle.clues.counts[near] is not none)
   }
@@ -53,6 +56,26 @@ test "larger boards make good puzzles too" {
     scale: each(Scale.medium, Scale.large),
     ending: :total,
     seed: 1,
+  })
+}
+
+fn expect_graded_puzzle(recipe: Recipe) {
+  puzzle = make(recipe)
+  expect_good_steps(puzzle, recipe)
+  expect puzzle.grade == recipe.grade
+  expect puzzle.board.cells == make(Recipe { ..recipe, grade: none }).board.cells
+  expect Grade.all.first_where(grade => solver.solve(puzzle.board, puzzle.clues, grade) is not none)
+    == recipe.grade
+}
+
+test "a graded puzzle keeps every rule and its seed's board, and no easier grade solves it" {
+  set_time_limit(120s)
+  expect_graded_puzzle(Recipe {
+    tiling: each(Tiling.all),
+    scale: :small,
+    ending: each(Ending.all),
+    seed: each(0, 4_294_967_295),
+    grade: each(Grade.all),
   })
 }
 
@@ -87,7 +110,7 @@ test "a recipe makes the puzzle that it always has" {
 }
 
 // Judges a grid such as "##. *..", with # for a count and a star for a truffle.
-fn is_worth(picture: Str, ending: Ending) -> Bool {
+fn is_worth(picture: Str, ending: Ending, grade: Grade? = none) -> Bool {
   rows = picture.words().list()
   board = grid(rows[0].size, rows.size)
   spots = rows.join("").bytes.map(mark => match mark {
@@ -96,8 +119,9 @@ fn is_worth(picture: Str, ending: Ending) -> Bool {
     else => Spot.blank
   })
 
-  draft = try_out(board, spots, ending) else panic("it's solved")
-  is_worth_printing(board, draft, ending)
+  recipe = Recipe { tiling: :meadow, scale: :small, ending, seed: 0, grade }
+  draft = try_out(board, spots, recipe) else panic("it's solved")
+  is_worth_printing(board, draft, recipe)
 }
 
 test "a draft is dropped if it has too few comparisons, a giveaway or the wrong ending" {
@@ -105,4 +129,14 @@ test "a draft is dropped if it has too few comparisons, a giveaway or the wrong 
   expect not is_worth("###### *.*.*.", :counts)         // Here it's one in five.
   expect not is_worth("###### ###### .**.*.", :counts)  // The top row is all 0s.
   expect not is_worth("###### .**.*.", :total)
+}
+
+test "a graded draft is dropped if it has too few hard steps, or too many steps for its page" {
+  expect not is_worth("###### .**.*.", :counts, Grade.gentle)
+
+  grade = each(Grade.all)
+  var key = Key { truffles: [], steps: [], reasons: List.filled(grade.max_steps, Reason.total) }
+  expect fits_on_page(key, grade)
+  key.reasons.push(:total)
+  expect not fits_on_page(key, grade) and fits_on_page(key, none)
 }
