@@ -2,6 +2,7 @@
 import markup
 import math { tau }
 import ./board { Board, Cell, Point, Shape }
+import ./grades { Grade }
 import ./puzzles { Clues }
 
 // An A4 page.
@@ -39,15 +40,20 @@ pub fn Area.inset(self, by: F64) -> Area {
 // Writes a length as briefly as a printer can tell apart.
 pub fn number(length: F64) -> Text { length.to_fixed(1).trim_suffix(".0") }
 
-// `caption` goes in small print at the foot.
-pub fn page(title: Str, caption: Str, body: Html) -> Text {
+// Any grade goes above the title, and `caption` goes in small print at the foot.
+pub fn page(title: Str, grade: Grade?, caption: Str, body: Html) -> Text {
+  var heading: Html = ""
+  if grade is some(shown) {
+    heading = centered_text(Position { x: page_width / 2.0, y: 50.0 }, 20.0, shown.title)
+  }
+
   footer =
     centered_text(Position { x: page_width / 2.0, y: page_height - 36.0 }, 11.0, caption, faint_ink)
   svg: Html = """
     <svg xmlns="http://www.w3.org/2000/svg" width="210mm" height="297mm" viewBox="0 0 {page_width} {page_height}" font-family="Georgia, 'DejaVu Serif', serif" stroke-linejoin="round">
     <title>{title}</title>
     <rect width="100%" height="100%" fill="#ffffff"/>
-    <text x="{page_width / 2.0}" y="88" font-size="34" font-weight="bold" text-anchor="middle" fill="{ink}">{title}</text>
+    {heading}<text x="{page_width / 2.0}" y="88" font-size="34" font-weight="bold" text-anchor="middle" fill="{ink}">{title}</text>
     {body}{footer}</svg>
 
     """

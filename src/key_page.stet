@@ -42,7 +42,7 @@ pub fn draw(puzzle: Puzzle, seed: u32, command: Str) -> Text {
     step_list(sentences, layout),
   ])
 
-  drawing.page("Key to the Buried Truffles", "Puzzle {seed}: {command}", body)
+  drawing.page("Key to the Buried Truffles", puzzle.grade, "Puzzle {seed}: {command}", body)
 }
 
 // How the list of steps is set. Its last row sits on the margin, and the board gets the room above.

@@ -73,7 +73,7 @@ fn crowded_key(board: Board, step_count: Int, shows_counts: Bool) -> Text {
   sentences.grow_to(step_count - 1, "CW needs 10 more than DW.")
   sentences.push("The total leaves 2 for these 6 cells.")
   body: Html = "{guide_lines(true)}<g id=\"board\">\n{cells}</g>\n{step_list(sentences, layout)}"
-  drawing.page("Key", "Puzzle 7", body)
+  drawing.page("Key", none, "Puzzle 7", body)
 }
 
 // Each step but the total's uses up a count, and each decides a cell that has none. So there's at

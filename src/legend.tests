@@ -12,7 +12,7 @@ test "each example shades the cells that touch, and counts their truffles" (
 ) {
   var rng = random.new(seed)
   board = Board(tiling.lay(scale, edit rng))
-  svg = sheet.draw(board, Clues { counts: List.filled(board.size(), none) }, seed)
+  svg = sheet.draw(board, Clues { counts: List.filled(board.size(), none) }, none, seed)
   expect_legible(svg)
   for shape in Shape.all {
     cells = read_cells(svg, shape.name)

@@ -8,8 +8,10 @@ import ./sheet
 import ./tilings { Scale, Tiling }
 
 // Both pages are drawn from a puzzle that the maker returned, so its claims hold for them.
-claim before sheet.draw(board, clues, _) {
-  any maker.make(_) returned made { board.cells == made.board.cells and clues == made.clues }
+claim before sheet.draw(board, clues, grade, _) {
+  any maker.make(_) returned made {
+    board.cells == made.board.cells and clues == made.clues and grade == made.grade
+  }
 }
 
 claim before key_page.draw(puzzle, _, _) {
@@ -55,7 +57,10 @@ fn save(puzzle: Puzzle, recipe: Recipe, sheet_file: Path?, key_file: Path?) {
   // A save makes a missing file, but also parts an old one from any stream that's open on it. So
   // the names are compared both before and after. A bad name is reported when its turn comes.
   was_one_file = is_one_file(sheet_file, key_file) catch _ { false }
-  io.save_or_print(sheet_file, add => add(sheet.draw(puzzle.board, puzzle.clues, recipe.seed)))
+  io.save_or_print(
+    sheet_file,
+    add => add(sheet.draw(puzzle.board, puzzle.clues, puzzle.grade, recipe.seed)),
+  )
   if was_one_file or is_one_file(sheet_file, key_file) { fail SameFile {} }
 
   key_path = key_file else return

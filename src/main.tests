@@ -146,7 +146,7 @@ fn expect_pages(options: Str, recipe: Recipe, command: Str) {
   puzzle = maker.make(recipe)
   with_tool(() => {
     expect run_command("{options} -k key.svg")
-      == CommandResult { stdout: sheet.draw(puzzle.board, puzzle.clues, recipe.seed) }
+      == CommandResult { stdout: sheet.draw(puzzle.board, puzzle.clues, recipe.grade, recipe.seed) }
     key_svg = read_file("key.svg") else panic("the key is saved")
     expect key_svg == key_page.draw(puzzle, recipe.seed, command)
     expect read_foot(key_svg) == "Puzzle {recipe.seed}: {command}"

@@ -1,13 +1,15 @@
 // The audit has checked each of these puzzles. These tests are about whether they're any good.
 import ./fixtures { grid }
 import ./key_page
+import ./pictures { read_grade }
 import ./proofreader { expect_green_counts, expect_legible }
 import ./puzzles { Reason }
 import ./reader { follow_key }
 import ./sheet
 
 fn expect_good_pages(puzzle: Puzzle) {
-  (sheet_svg, key_svg) = (sheet.draw(puzzle.board, puzzle.clues, 0), key_page.draw(puzzle, 0, ""))
+  (sheet_svg, key_svg) =
+    (sheet.draw(puzzle.board, puzzle.clues, puzzle.grade, 0), key_page.draw(puzzle, 0, ""))
   follow_key(sheet_svg, key_svg)
   expect_legible(sheet_svg)
   expect_legible(key_svg)
@@ -77,6 +79,20 @@ test "a graded puzzle keeps every rule and its seed's board, and no easier grade
     seed: each(0, 4_294_967_295),
     grade: each(Grade.all),
   })
+}
+
+test "both pages show the grade, and only a fiendish sheet has a warning" {
+  (grade, word): (Grade?, Text?) = each(
+    (none, none),
+    (Grade.gentle, "Gentle"),
+    (Grade.tricky, "Tricky"),
+    (Grade.fiendish, "Fiendish"),
+  )
+  puzzle = make(Recipe { tiling: :quilt, scale: :small, ending: :total, seed: 1, grade })
+  sheet_svg = sheet.draw(puzzle.board, puzzle.clues, puzzle.grade, 0)
+  expect read_grade(sheet_svg) == word and read_grade(key_page.draw(puzzle, 0, "")) == word
+  expect sheet_svg.contains("some steps take three counts at once") == (grade == Grade.fiendish)
+  expect_legible(sheet_svg)
 }
 
 test "a seed repeats its puzzle, and another seed doesn't" {

@@ -138,10 +138,22 @@ pub fn read_prose(svg: Str) -> List<DrawnText> {
   read_texts(svg.replace(between(svg, "<g id=\"board\">", "</g>"), ""))
 }
 
-// Returns all that's written between a page's title and its board.
-pub fn read_guide(svg: Str) -> Text {
-  read_texts(svg.cut_text("<g id=\"board\">").0)[1..].map(line => line.words).join(" ")
+// The title is the largest print above the board. Returns the lines before it, and those after it.
+fn around_title(svg: Str) -> (List<DrawnText>, List<DrawnText>) {
+  lines = read_texts(svg.cut_text("<g id=\"board\">").0).sorted_by(line => line.y)
+  title = lines.find_max_by(line => line.size) else panic("the page has a title")
+  (copy lines[..title], copy lines[title + 1..])
 }
+
+// Returns the line above a page's title.
+pub fn read_grade(svg: Str) -> Text? {
+  above = around_title(svg).0
+  expect above.size <= 1
+  above.first()?.words
+}
+
+// Returns all that's written between a page's title and its board.
+pub fn read_guide(svg: Str) -> Text { around_title(svg).1.map(line => line.words).join(" ") }
 
 // Returns the size of a page's smallest print, in points on A4, whatever element sets it.
 pub fn read_smallest_print(svg: Str) -> F64 {
