@@ -2,7 +2,7 @@ import random
 import ./board { Board }
 import ./fixtures { clues_of, grid, third_ahead, two_ahead }
 import ./maker { Recipe }
-import ./pictures { read_cells, read_guide }
+import ./pictures { read_cells, read_guide, read_steps, read_tally }
 import ./proofreader { expect_legible }
 import ./solver
 import ./tilings { Scale, Tiling }
@@ -57,8 +57,8 @@ test "each cell shows its step, and each step is listed" {
 }
 
 // Draws a key with the longest sentences, and with the widest name or step number in every cell.
-fn crowded_key(board: Board, step_count: Int, shows_counts: Bool) -> Text {
-  layout = Layout(step_count)
+fn crowded_key(board: Board, step_count: Int, shows_counts: Bool, grade: Grade? = none) -> Text {
+  layout = Layout(step_count, grade)
   view = View.fitting(board.cells, layout.board_area())
   var cells = view.empty_board(board, Clues { counts: List.filled(board.size(), none) })
   for at, cell in board.cells {
@@ -69,11 +69,17 @@ fn crowded_key(board: Board, step_count: Int, shows_counts: Bool) -> Text {
     }
   }
 
-  var sentences = List<Text>()
-  sentences.grow_to(step_count - 1, "CW needs 10 more than DW.")
-  sentences.push("The total leaves 2 for these 6 cells.")
-  body: Html = "{guide_lines(true)}<g id=\"board\">\n{cells}</g>\n{step_list(sentences, layout)}"
-  drawing.page("Key", none, "Puzzle 7", body)
+  var rows = List.filled(step_count - 1, longest_row(grade))
+  rows.push(Row { sentence: "The total leaves 2 for these 6 cells.", kind: none })
+  body: Html =
+    "{guide_lines(grade, true, layout)}<g id=\"board\">\n{cells}</g>\n{step_list(rows, layout)}"
+  drawing.page("Key", grade, "Puzzle 7", body)
+}
+
+table longest_row(grade: Grade?) -> Row {
+  none                           => Row { sentence: "CW needs 10 more than DW.", kind: none }
+  some(:gentle) or some(:tricky) => Row { sentence: "CW needs 10 more than DW.", kind: :crossing }
+  some(:fiendish)                => Row { sentence: "CW needs 10 more than BW and DW.", kind: :triple }
 }
 
 // Each step but the total's uses up a count, and each decides a cell that has none. So there's at
@@ -85,4 +91,22 @@ test "a key is legible however many steps it has, and wherever its widest labels
     expect_legible(crowded_key(board, step_count, shows_counts: true))
     expect_legible(crowded_key(board, step_count, shows_counts: false))
   }
+}
+
+test "a graded key is legible with any number of steps that its grade allows" {
+  set_time_limit(120s)
+  var rng = random.new(1)
+  (board, grade) = (Board(each(Tiling.all).lay(each(Scale.all), edit rng)), each(Grade.all))
+  for step_count in 1..=grade.max_steps {
+    expect_legible(crowded_key(board, step_count, shows_counts: true, grade))
+    expect_legible(crowded_key(board, step_count, shows_counts: false, grade))
+  }
+}
+
+test "a comparison is marked with its kind, and the tally leaves out the total and unused kinds" {
+  kinds: List<Kind?> = [Kind.crossing, Kind.single, Kind.triple, Kind.single, none]
+  rows = kinds.map(kind => Row { sentence: "Words.", kind })
+  svg: Html = "<g></g>\n{step_list(rows, Layout(rows.size, Grade.fiendish))}"
+  expect read_steps(svg.xml()).map(row => row.2) == ["crossing", "", "triple", "", ""]
+  expect read_tally(svg.xml()) == "2 single, 1 crossing, 1 triple"
 }

@@ -100,8 +100,17 @@ pub fn read_total(svg: Str) -> Int? {
   total
 }
 
-// `anchor` is the share of the text's width that lies to the left of x.
-pub data DrawnText { x: F64, y: F64, size: F64, anchor: F64, is_bold: Bool, words: Text }
+// `anchor` is the share of the text's width that lies to the left of x. `mark` is any word that
+// follows the rest in italics.
+pub data DrawnText {
+  x: F64,
+  y: F64,
+  size: F64,
+  anchor: F64,
+  is_bold: Bool,
+  words: Text,
+  mark: Text,
+}
 
 fn length(element: Str, name: Str) -> F64 {
   between(element, " {name}=\"", "\"").to_float() else panic("{name} is a number")
@@ -126,7 +135,12 @@ fn read_texts(svg: Str) -> List<DrawnText> {
         else => 0.0
       },
       is_bold: line.contains("font-weight=\"bold\""),
-      words: between(line, ">", "<"),
+      words: between(line, ">", "<").trim_end(),
+      mark: if line.contains("<tspan") {
+        between(line, " <tspan font-style=\"italic\">", "</tspan></text>")
+      } else {
+        ""
+      },
     })
   }
 
@@ -157,8 +171,9 @@ pub fn read_guide(svg: Str) -> Text { around_title(svg).1.map(line => line.words
 
 // Returns the size of a page's smallest print, in points on A4, whatever element sets it.
 pub fn read_smallest_print(svg: Str) -> F64 {
-  // These could make print smaller than its size says.
-  expect ["transform", "style", "textLength"].filter(name => svg.contains(name)) == []
+  // These could make print smaller than its size says. Italics can't.
+  upright = svg.replace(" font-style=\"italic\"", "")
+  expect ["transform", "style", "textLength"].filter(name => upright.contains(name)) == []
 
   sizes = svg.split_text("font-size").list()[1..].map(rest => between(rest, "=\"", "\""))
   smallest = sizes.map(size => size.to_float() else panic("{size} is a plain number")).min()
@@ -198,16 +213,21 @@ pub fn read_frame(svg: Str, id: Str) -> Frame {
   Frame { left, top, right: left + width, bottom: top + height }
 }
 
-// Returns the rows of the key's list, each as its number and the sentence beside it. They come in
-// the order that they're read: down each column in turn.
-pub fn read_steps(svg: Str) -> List<(Int, Text)> {
+// Returns all that's written between a key's board and its list.
+pub fn read_tally(svg: Str) -> Text {
+  read_texts(between(svg, "</g>", "<g id=\"steps\"")).map(line => line.words).join(" ")
+}
+
+// Returns the rows of the key's list, each as its number, the sentence beside it and any mark. They
+// come in the order that they're read: down each column in turn.
+pub fn read_steps(svg: Str) -> List<(Int, Text, Text)> {
   texts = read_texts(between(svg, "<g id=\"steps\"", "</g>"))
-  var rows = List<(Int, Text)>()
+  var rows = List<(Int, Text, Text)>()
   for start in texts.sorted_by(text => (text.x, text.y)) {
     number = start.words.to_int() else continue
     [beside] = texts.filter(text => text.y == start.y and start.x < text.x < start.x + 20.0)
       else panic("step {number} has one sentence beside it")
-    rows.push((number, beside.words))
+    rows.push((number, beside.words, beside.mark))
   }
 
   rows

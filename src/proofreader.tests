@@ -35,7 +35,8 @@ pub fn expect_legible(svg: Str) {
 
 // Prose is measured in DejaVu Serif, which is the widest font that a page names.
 fn space_taken(text: DrawnText) -> Frame {
-  width = text.size * text.words.bytes.sum(serif_width) * if text.is_bold { 1.1 } else { 1.0 }
+  words = "{text.words} {text.mark}"
+  width = text.size * words.trim_end().bytes.sum(serif_width) * if text.is_bold { 1.1 } else { 1.0 }
   left = text.x - text.anchor * width
   Frame {
     left,

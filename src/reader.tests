@@ -63,7 +63,7 @@ pub fn follow_key(sheet_svg: Str, key_svg: Str) {
   expect_letters_in_reading_order(solved)
 
   var reader = Reader(printed, solved, read_total(sheet_svg))
-  for at, (number, sentence) in read_steps(key_svg) {
+  for at, (number, sentence, _) in read_steps(key_svg) {
     expect number == at + 1
     for _, first in reader.counts {
       for _, second in reader.counts { expect_guide_is_true_of(first, second) }
