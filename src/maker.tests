@@ -63,6 +63,7 @@ test "larger boards make good puzzles too" {
 
 fn expect_graded_puzzle(recipe: Recipe) {
   puzzle = make(recipe)
+  expect_good_pages(puzzle)
   expect_good_steps(puzzle, recipe)
   expect puzzle.grade == recipe.grade
   expect puzzle.board.cells == make(Recipe { ..recipe, grade: none }).board.cells

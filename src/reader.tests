@@ -1,6 +1,9 @@
 // Works through a printed sheet with its printed key, as a reader would. It sees only the two
 // pages, and takes each sentence at its word, so it must share no code with the program.
-import ./pictures { DrawnCell, read_cells, read_guide, read_prose, read_steps, read_total }
+import random
+import ./pictures {
+  DrawnCell, read_cells, read_grade, read_guide, read_prose, read_steps, read_tally, read_total,
+}
 
 // All that the reader below knows before it starts. A person has to learn it from the pages.
 const sheet_teaches: List<Text> = [
@@ -24,6 +27,31 @@ const key_teaches: List<Text> = [
 const total_lesson =
   "At the end, only one way to fill the last cells fits both the counts and what the total leaves."
 
+// The kinds of step, easiest first, and what a graded key adds to the guide for each.
+table Skill | lesson: Str {
+  single    | "A step with one count is a single."
+  nested    | "The list marks a comparison nested if every open cell of one count also touches the other."
+  crossing  | "It marks one crossing if each count has open cells of its own."
+  triple    | triple_lesson
+}
+
+const triple_lesson =
+  "It marks a step with three counts triple. In a triple, two counts that share no open cell act as"
+    + " one, with their needs added and their open cells pooled. Compare them, by the same rule, with a"
+    + " third count that shares an open cell with each. It works either way round: the third may need"
+    + " more, or the two may."
+
+// The kinds of step that a page's grade calls for, easiest first.
+fn skills_for(svg: Str) -> List<Skill> {
+  grade = read_grade(svg) else return []
+  match grade {
+    "Gentle" => [:single, :nested]
+    "Tricky" => [:single, :nested, :crossing]
+    "Fiendish" => [:single, :nested, :crossing, :triple]
+    else => panic("{grade} is no grade")
+  }
+}
+
 // What the guide says of any two counts, word for word.
 fn compare_as_taught(first: Count, second: Count) -> Finding {
   for (one, other) in [(first, second), (second, first)] {
@@ -38,11 +66,17 @@ fn compare_as_taught(first: Count, second: Count) -> Finding {
 
 // The guide has nothing but these lessons, so it can't teach a rule that isn't tried here.
 fn expect_guide(sheet_svg: Str, key_svg: Str) {
+  skills = skills_for(sheet_svg)
+  expect skills_for(key_svg) == skills
+  expect key_svg.contains("triple") == skills.has(:triple)
+  expect sheet_svg.contains("three counts at once") == skills.has(:triple)
+
+  lessons = key_teaches + skills.map(skill => "{skill.lesson}")
   if read_total(sheet_svg) is none {
-    expect read_guide(key_svg) == key_teaches.join(" ")
+    expect read_guide(key_svg) == lessons.join(" ")
     expect not key_svg.contains("total")
   } else {
-    expect read_guide(key_svg) == (key_teaches + [total_lesson]).join(" ")
+    expect read_guide(key_svg) == (lessons + [total_lesson]).join(" ")
   }
 }
 
@@ -63,13 +97,26 @@ pub fn follow_key(sheet_svg: Str, key_svg: Str) {
   expect_letters_in_reading_order(solved)
 
   var reader = Reader(printed, solved, read_total(sheet_svg))
-  for at, (number, sentence, _) in read_steps(key_svg) {
+  skills = skills_for(sheet_svg)
+  if not skills.is_empty() { expect_to_get_stuck(reader, skills[..skills.size - 1]) }
+
+  var used = List<Skill>(), early = List<Skill>()
+  for at, (number, sentence, mark) in read_steps(key_svg) {
     expect number == at + 1
     for _, first in reader.counts {
       for _, second in reader.counts { expect_guide_is_true_of(first, second) }
     }
 
-    found = reader.follow(sentence)
+    (found, skill) = reader.follow(sentence)
+    if not skills.is_empty() and skill is some(taken) {
+      expect skills.first_where(known => not reader.findings(known).is_empty()) == taken
+      expect mark == if taken is :single { "" } else { taken.name }
+      used.push(taken)
+      if reader.open.size > 6 { early.push(taken) }
+    } else {
+      expect mark == "" and skill != Skill.triple
+    }
+
     numbered = reader.open.filter(cell => solved[cell].labels == ["{number}"])
     expect not numbered.is_empty()
     expect found.truffles == numbered.filter(cell => solved[cell].has_truffle)
@@ -79,6 +126,26 @@ pub fn follow_key(sheet_svg: Str, key_svg: Str) {
 
   expect reader.open.is_empty() and reader.counts.all((_, count) => count.needs == 0)
   expect reader.has_used_total == (reader.truffles_left is not none)
+
+  if skills.last() is some(hardest) { expect early.count(skill => skill == hardest) >= 3 }
+  expect read_tally(key_svg)
+    == skills
+      .filter(skill => used.has(skill))
+      .map(skill => "{used.count(other => other == skill)} {skill.name}")
+      .join(", ")
+}
+
+// Works with just these kinds of step, in a few random orders.
+fn expect_to_get_stuck(start: Reader, skills: [Skill]) {
+  var rng = random.new(0)
+  for _ in 0..3 {
+    var reader = copy start
+    while rng.choice(skills.flat_map(skill => reader.findings(skill))) is some(found) {
+      reader.pencil_in(found)
+    }
+
+    expect reader.open.size > 6
+  }
 }
 
 // Returns the cells that a reader would get wrong by comparing these two counts at the start.
@@ -96,6 +163,23 @@ pub fn misjudged_cells(sheet_svg: Str, key_svg: Str, first: Str, second: Str) ->
 data Count { needs: Int, open: List<Int> }
 
 fn Count.helps_alone(self) -> Bool { @open.size > 0 and (@needs == 0 or @needs == @open.size) }
+
+fn Count.overlaps(self, other: Count) -> Bool { @open.any(cell => other.open.has(cell)) }
+
+// What the guide says of two counts that act as one against a third, or none if they can't.
+fn pool_as_taught(first: Count, second: Count, third: Count) -> Count? {
+  if first.overlaps(second) or not third.overlaps(first) or not third.overlaps(second) {
+    return none
+  }
+
+  Count { needs: first.needs + second.needs, open: (first.open + second.open).sorted() }
+}
+
+fn skill_to_compare(first: Count, second: Count) -> Skill {
+  is_nested =
+    without(first.open, second.open).is_empty() or without(second.open, first.open).is_empty()
+  if is_nested { :nested } else { :crossing }
+}
 
 // The cells that a sentence decides.
 data Finding { truffles: List<Int> = [], empty: List<Int> = [] }
@@ -137,6 +221,27 @@ test "the guide is true of any two counts" (cells: List<(Side, Bool)>) {
   expect_guide_is_true_of(counts[0], counts[1])
 }
 
+// Which of a triple's counts touch a cell.
+table Reach        | counts: List<Int> {
+  first            | [0]
+  second           | [1]
+  third            | [2]
+  first_and_third  | [0, 2]
+  second_and_third | [1, 2]
+}
+
+test "the guide is true of any triple" (one: Bool, other: Bool, rest: List<(Reach, Bool)>) {
+  cells = rest + [(Reach.first_and_third, one), (Reach.second_and_third, other)]
+  counts = [0, 1, 2].map(count => {
+    open = List.filled_by(cells.size, at => at).filter(at => cells[at].0.counts.has(count))
+    Count { needs: open.count(at => cells[at].1), open }
+  })
+
+  pooled = pool_as_taught(counts[0], counts[1], counts[2]) else panic("they make a triple")
+  found = compare_as_taught(pooled, counts[2])
+  expect found.truffles.all(at => cells[at].1) and not found.empty.any(at => cells[at].1)
+}
+
 type Reader {
   counts: Map<Text, Count>,  // by their letters
   open: List<Int>,
@@ -161,33 +266,68 @@ fn Reader.new(printed: [DrawnCell], solved: [DrawnCell], total: Int?) -> Reader 
   Reader { counts, open, truffles_left: total }
 }
 
-fn Reader.follow(edit self, sentence: Str) -> Finding {
+// All that the reader could decide now with one step of this kind.
+fn Reader.findings(self, skill: Skill) -> List<Finding> {
+  counts = @counts.values()
+  var found = List<Finding>()
+  for count in counts {
+    if skill is :single {
+      if count.needs == 0 { found.push(Finding { empty: count.open }) }
+      if count.needs == count.open.size { found.push(Finding { truffles: count.open }) }
+      continue
+    }
+
+    partners = counts.filter(other => other.overlaps(count))
+    for partner in partners {
+      if skill_to_compare(count, partner) == skill { found.push(compare_as_taught(count, partner)) }
+      if skill is not :triple { continue }
+      for pooled in partners.filter_map(other => pool_as_taught(partner, other, count)) {
+        found.push(compare_as_taught(pooled, count))
+      }
+    }
+  }
+
+  found.filter(finding => finding != Finding {})
+}
+
+// Returns what a sentence decides, and its kind of step.
+fn Reader.follow(edit self, sentence: Str) -> (Finding, Skill?) {
   match sentence.trim_suffix(".").words().list() {
     [name, "has", "all", "its", "truffles"] => {
       expect @count(name).needs == 0
-      Finding { empty: @count(name).open }
+      (Finding { empty: @count(name).open }, Skill.single)
     }
     [name, "needs", "all", "its", "open", "cells"] => {
       expect @count(name).needs == @count(name).open.size
-      Finding { truffles: @count(name).open }
+      (Finding { truffles: @count(name).open }, Skill.single)
     }
     [more, "needs", lead, "more", "than", fewer] =>
-      @compare(@count(more), @count(fewer), lead.to_int() else panic("the lead is a number"))
+      (@compare(@count(more), @count(fewer), lead), skill_to_compare(@count(more), @count(fewer)))
+    [third, "needs", lead, "more", "than", first, "and", second] =>
+      (@compare(@count(third), @pool(first, second, third), lead), Skill.triple)
+    [first, "and", second, "need", lead, "more", "than", third] =>
+      (@compare(@pool(first, second, third), @count(third), lead), Skill.triple)
     ["The", "total", "leaves", left, "for", "these", cells, "cells"] => {
       expect @truffles_left is not none and left.to_int() == @truffles_left
       expect cells.to_int() == @open.size
       @has_used_total = true
-      @weigh_total()
+      (@weigh_total(), none)
     }
     else => panic("a reader can't follow \"{sentence}\"")
   }
 }
 
+fn Reader.pool(self, first: Str, second: Str, third: Str) -> Count {
+  pool_as_taught(@count(first), @count(second), @count(third))
+    else panic("{first} and {second} can't act as one against {third}")
+}
+
 fn Reader.count(self, name: Str) -> Count { @counts.get(name) else panic("no count is {name}") }
 
-fn Reader.compare(self, more: Count, fewer: Count, lead: Int) -> Finding {
+fn Reader.compare(self, more: Count, fewer: Count, digits: Str) -> Finding {
+  lead = digits.to_int() else panic("the lead is a number")
   expect not @counts.any((_, count) => count.helps_alone())
-  expect more.open.any(cell => fewer.open.has(cell))
+  expect more.overlaps(fewer)
   expect more.needs - fewer.needs == lead
 
   // The count that's named first is the one that the guide says needs more.
