@@ -2,6 +2,7 @@
 import cli
 import io
 import ./audit { Puzzle }
+import ./grades { Grade }
 import ./key_page
 import ./maker { Ending, Recipe }
 import ./sheet
@@ -29,6 +30,7 @@ data Options {
   tiling: Tiling?,          // the board's pattern (the seed chooses if it's left out)
   size: Scale = :medium,    // the board's size
   ending: Ending = :total,  // what decides the last cells
+  grade: Grade?,            // how hard its hardest steps are (it has no grade if it's left out)
 }
 
 Options is cli.Cli {
@@ -36,19 +38,21 @@ Options is cli.Cli {
   key as "-k --key FILE",
   tiling as "--tiling",
   size as "--size",
-  ending as "--ending"
+  ending as "--ending",
+  grade as "--grade"
 }
 
 fn Options.recipe(self) -> Recipe {
   seed = @seed else u32(Random.below(1_000_000))
   tiling = @tiling else Tiling.all[Int(seed) % Tiling.all.size]
-  Recipe { tiling, scale: @size, ending: @ending, seed }
+  Recipe { tiling, scale: @size, ending: @ending, seed, grade: @grade }
 }
 
 // The command that makes this puzzle again.
 fn command_for(recipe: Recipe) -> Text {
+  grade_option = recipe.grade.map(grade => " --grade {grade.name}") else ""
   "truffles --seed {recipe.seed} --tiling {recipe.tiling.name} --size {recipe.scale.name}"
-    + " --ending {recipe.ending.name}"
+    + " --ending {recipe.ending.name}{grade_option}"
 }
 
 type SameFile {}

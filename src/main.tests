@@ -1,6 +1,6 @@
 // These tests run the real main on a simulated machine.
 import server/scenarios { CommandResult, read_file, run_command }
-import ./pictures { read_cells, read_foot, read_smallest_print }
+import ./pictures { read_cells, read_foot, read_grade, read_smallest_print }
 import ./proofreader { expect_legible }
 import ./reader { follow_key, misjudged_cells }
 
@@ -173,5 +173,55 @@ test "a key that can't be saved is reported, and the sheet is kept" with scenari
     }
 
     expect read_file("sheet.svg") is some(page) and page.contains("Count the Buried Truffles")
+  })
+}
+
+test "graded pages are true and legible, and the key's command ends with the grade" with scenarios {
+  set_time_limit(120s)
+  (seed, options, grade) = each(
+    (6, "--size small", "Gentle"),
+    (7, "--tiling quilt", "Tricky"),
+    (6, "--tiling rosette --size small", "Fiendish"),
+    (4_294_967_295, "--tiling rosette --size large --ending counts", "Fiendish"),
+    (2, "--tiling meadow --size large --ending counts", "Gentle"),
+    (1, "--tiling quilt --size large", "Fiendish"),
+  )
+
+  grade_option = "--grade {grade.lower_ascii()}"
+  with_tool(() => {
+    expect run_command("--seed {seed} {options} {grade_option} -o sheet.svg -k key.svg")
+      == CommandResult {}
+    sheet_svg = read_file("sheet.svg") else panic("the sheet is saved")
+    key_svg = read_file("key.svg") else panic("the key is saved")
+    expect read_grade(sheet_svg) == grade
+    follow_key(sheet_svg, key_svg)
+    expect_legible(sheet_svg)
+    expect_legible(key_svg)
+    expect read_foot(sheet_svg) == "Puzzle {seed}" and not sheet_svg.contains("--")
+    foot = read_foot(key_svg)
+    expect foot.starts_with("Puzzle {seed}: truffles --seed {seed} ") and foot.contains(options)
+    expect foot.ends_with(" {grade_option}")
+  })
+}
+
+test "a graded key's command makes its puzzle again" with scenarios {
+  options = "--seed 3 --tiling meadow --size small --ending total --grade tricky"
+  recipe = Recipe { seed: 3, tiling: :meadow, scale: :small, ending: :total, grade: :tricky }
+  expect_pages(options, recipe, "truffles {options}")
+}
+
+test "any other grade is refused, with a list of the three" with scenarios {
+  with_tool(() => {
+    refused = run_command("--seed 7 --grade{each(" hard", " Gentle", " fiend", " none", "=")}")
+    expect refused.exit_code == 2 and refused.stdout == ""
+    expect ["gentle", "tricky", "fiendish"].all(grade => refused.stderr.contains(grade))
+  })
+}
+
+test "a graded key never replaces the sheet" with scenarios {
+  with_tool(() => {
+    refused = run_command("--seed 7 --size small --grade tricky -o both.svg -k both.svg")
+    expect refused.exit_code == 2 and refused.stdout == "" and refused.stderr.contains("sheet")
+    expect read_file("both.svg") is some(page) and page.contains("Count the Buried Truffles")
   })
 }
