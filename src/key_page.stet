@@ -34,11 +34,10 @@ const guide: List<Text> = [
 const total_guide =
   "At the end, only one way to fill the last cells fits both the counts and what the total leaves."
 
-const nested_guide =
-  "A step with one count is a single. The list marks a comparison nested if every open cell of one"
-    + " count also touches the other."
+const nested_guide = "A step with one count is a single. The list marks a comparison as nested if every open cell of one"
+  + " count also touches the other."
 
-const crossing_guide = "It marks one crossing if each count has open cells of its own."
+const crossing_guide = "It marks a comparison as crossing if each count has open cells of its own."
 
 const triple_guide: List<Text> = [
   "In a triple, two counts that share no open cell act as one, with their needs added and their open"
@@ -51,7 +50,7 @@ table grade_guide(grade: Grade?) -> List<Text> {
   none            => []
   some(:gentle)   => [nested_guide]
   some(:tricky)   => [nested_guide, crossing_guide]
-  some(:fiendish) => [nested_guide, "{crossing_guide} It marks a step with three counts triple."] + triple_guide
+  some(:fiendish) => [nested_guide, "{crossing_guide} It marks a step with three counts as a triple."] + triple_guide
 }
 
 pub fn draw(puzzle: Puzzle, seed: u32, command: Str) -> Text {

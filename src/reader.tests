@@ -30,16 +30,15 @@ const total_lesson =
 // The kinds of step, easiest first, and what a graded key adds to the guide for each.
 table Skill | lesson: Str {
   single    | "A step with one count is a single."
-  nested    | "The list marks a comparison nested if every open cell of one count also touches the other."
-  crossing  | "It marks one crossing if each count has open cells of its own."
+  nested    | "The list marks a comparison as nested if every open cell of one count also touches the other."
+  crossing  | "It marks a comparison as crossing if each count has open cells of its own."
   triple    | triple_lesson
 }
 
-const triple_lesson =
-  "It marks a step with three counts triple. In a triple, two counts that share no open cell act as"
-    + " one, with their needs added and their open cells pooled. Compare them, by the same rule, with a"
-    + " third count that shares an open cell with each. It works either way round: the third may need"
-    + " more, or the two may."
+const triple_lesson = "It marks a step with three counts as a triple. In a triple, two counts that share no open cell act as"
+  + " one, with their needs added and their open cells pooled. Compare them, by the same rule, with a"
+  + " third count that shares an open cell with each. It works either way round: the third may need"
+  + " more, or the two may."
 
 // The kinds of step that a page's grade calls for, easiest first.
 fn skills_for(svg: Str) -> List<Skill> {
