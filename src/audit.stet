@@ -2,6 +2,7 @@
 import ./board { Board }
 import ./comparisons { has_formation, is_needless_comparison }
 import ./counting { reason_is_true }
+import ./grade_rules { has_grade }
 import ./grades { Grade }
 import ./grading { deserves_grade }
 import ./puzzles { Clues, Key, Reason, max_last_cells }
@@ -42,6 +43,9 @@ pub type Puzzle {
     @key.steps.count(step => step == @key.reasons.size) <= 6
       and last_cells_need_total(@board, @clues, @key)
   }
+  // A graded key keeps to its grade's kinds of step, and always takes the easiest that would help.
+  // It uses the hardest at least three times with more than six cells open.
+  claim if @grade is some(grade) { has_grade(@board, @clues, @key, grade) }
 
 spec fn has_one_answer(board: Board, clues: Clues, key: Key) -> Bool {
   every layout: List<Bool> {

@@ -1,9 +1,10 @@
 // Lemmas that turn facts about a step's cells into facts about what its counts need.
 import ./board { Board, touching }
-import ./puzzles { Clues, Key }
+import ./puzzles { Clues, Key, Reason }
 import ./rules {
-  does_as_told, found_around, has_true_reason, is_answer, is_in_formation, names_given_clues,
-  numbers_every_cell, truffles_around,
+  agrees_before, has_truffle, is_open, is_true, open_around, told_by, does_as_told, found_around,
+  has_true_reason, is_answer, is_in_formation, names_given_clues, numbers_every_cell,
+  truffles_around,
 }
 
 // If filling a step's cells as its reason says gives exact counts, then the reason was true.
@@ -36,5 +37,91 @@ pub proof fn neighbors_hold_hidden_truffles(
 
   if limit > 0 {
     neighbors_hold_hidden_truffles(board, key, step, cell, limit - 1)
+  }
+}
+
+// The layout has what the reason says in every open cell that it speaks of, among the first
+// `limit`.
+pub spec fn bears_out(
+  board: Board,
+  key: Key,
+  step: Int,
+  reason: Reason,
+  layout: [Bool],
+  limit: Int,
+) -> Bool {
+  every cell in 0..limit {
+    if is_open(key, step, cell) and told_by(board, key, reason, cell) is some(is_truffle) {
+      has_truffle(layout, cell) == is_truffle
+    }
+  }
+}
+
+// A reason with one count or two is true just if the answer bears it out.
+pub proof fn is_true_if_borne_out(
+  board: Board,
+  clues: Clues,
+  key: Key,
+  step: Int,
+  reason: Reason,
+  answer: [Bool],
+) {
+  require is_answer(board, clues, answer), agrees_before(key, answer, step)
+  require key.steps.size == board.cells.size
+  require names_given_clues(clues, reason), reason is not :triple(_) | :total
+  claim is_true(board, clues, key, step, reason)
+    == bears_out(board, key, step, reason, answer, board.cells.size)
+
+  slack_counts_mistakes(board, key, step, reason, answer, board.cells.size)
+}
+
+spec fn yet_to_find(
+  board: Board,
+  key: Key,
+  step: Int,
+  layout: [Bool],
+  cell: Int,
+  limit: Int,
+) -> Int {
+  truffles_around(board, layout, cell, limit) - found_around(board, key, step, cell, limit)
+}
+
+// How far the reason's arithmetic is from being true of the layout's first `limit` cells.
+spec fn slack(
+  board: Board,
+  key: Key,
+  step: Int,
+  reason: Reason,
+  layout: [Bool],
+  limit: Int,
+) -> Int {
+  match reason {
+    :satisfied(count) => yet_to_find(board, key, step, layout, count, limit)
+    :crowded(count) => open_around(board, key, step, count, none, limit)
+      - yet_to_find(board, key, step, layout, count, limit)
+    :comparison(more, fewer) => open_around(board, key, step, more, fewer, limit)
+      - yet_to_find(board, key, step, layout, more, limit)
+      + yet_to_find(board, key, step, layout, fewer, limit)
+    :triple(_) | :total => 0
+  }
+}
+
+// Each cell that the reason gets wrong adds one to the slack, and nothing takes from it.
+proof fn slack_counts_mistakes(
+  board: Board,
+  key: Key,
+  step: Int,
+  reason: Reason,
+  layout: [Bool],
+  limit: Int,
+) {
+  require agrees_before(key, layout, step), 0 <= limit <= key.steps.size
+  require reason is not :triple(_) | :total
+  claim slack(board, key, step, reason, layout, limit) >= 0
+  claim (slack(board, key, step, reason, layout, limit) == 0)
+    == bears_out(board, key, step, reason, layout, limit)
+
+  if limit > 0 {
+    slack_counts_mistakes(board, key, step, reason, layout, limit - 1)
   }
 }

@@ -1,5 +1,6 @@
 // How hard a step is, and how hard a puzzle is.
 import ./board { Board }
+import ./grade_rules { hard_steps, is_within, kind_of }
 import ./puzzles { Key, max_last_cells }
 
 // The kinds of step, easiest first. The total's step is of none of them.
@@ -19,6 +20,10 @@ pub table Grade | title: Str | hardest: Kind | max_steps: Int {
 pub const min_hard_steps = 3
 
 pub fn kind_of_step(board: Board, key: Key, step: Int) -> Kind? {
+  claim if key.steps.size == board.cells.size {
+    result == kind_of(board, key, step, key.reasons[step - 1])
+  }
+
   match key.reasons[step - 1] {
     :satisfied(_) | :crowded(_) => :single
     :comparison(more, fewer) => kind_of_pair(board, key, step, more, fewer)
@@ -29,19 +34,35 @@ pub fn kind_of_step(board: Board, key: Key, step: Int) -> Kind? {
 
 // The kind of step that it would be to compare these two counts.
 pub fn kind_of_pair(board: Board, key: Key, step: Int, one: Int, other: Int) -> Kind {
+  claim if key.steps.size == board.cells.size {
+    kind_of(board, key, step, :comparison(one, other)) == result
+  }
+
   is_nested = lies_within(board, key, step, one, other) or lies_within(board, key, step, other, one)
   if is_nested { :nested } else { :crossing }
 }
 
 fn lies_within(board: Board, key: Key, step: Int, inner: Int, outer: Int) -> Bool {
+  claim if key.steps.size == board.cells.size {
+    result == is_within(board, key, step, inner, outer)
+  }
+
   board.neighbors[inner].all(near => key.steps[near] < step or board.neighbors[outer].has(near))
 }
 
 // A *hard step* is of the grade's hardest kind, and comes too early for the reader to get around it
 // by trying every way to fill the last cells.
 pub fn hard_step_count(board: Board, key: Key, grade: Grade) -> Int {
+  claim if key.steps.size == board.cells.size {
+    result == hard_steps(board, key, grade, key.reasons.size)
+  }
+
   var count = 0
   for step in 1..key.reasons.size + 1 {
+    invariant if key.steps.size == board.cells.size {
+      count == hard_steps(board, key, grade, step - 1)
+    }
+
     if kind_of_step(board, key, step) == grade.hardest
         and key.steps.count(decided_at => decided_at >= step) > max_last_cells {
       count += 1

@@ -115,7 +115,7 @@ pub spec fn is_in_formation(board: Board, key: Key, step: Int, triple: Triple) -
 
 // What a reason tells the reader to put in an open cell, or none if it says nothing of that cell.
 // The total's step fills them all, and `needs_no_guess` says how.
-spec fn told_by(board: Board, key: Key, reason: Reason, cell: Int) -> Bool? {
+pub spec fn told_by(board: Board, key: Key, reason: Reason, cell: Int) -> Bool? {
   match reason {
     :satisfied(count) => if board.are_neighbors(count, cell) { false } else { none }
     :crowded(count) => if board.are_neighbors(count, cell) { true } else { none }
@@ -197,8 +197,12 @@ pub spec fn needs(board: Board, clues: Clues, key: Key, step: Int, count: Int) -
 
 // What the step's reason says of its clues is true when the reader gets to it.
 pub spec fn has_true_reason(board: Board, clues: Clues, key: Key, step: Int) -> Bool {
-  if step < 1 or step > key.reasons.size { return false }
-  (reason, size) = (key.reasons[step - 1], board.cells.size)
+  1 <= step <= key.reasons.size and is_true(board, clues, key, step, key.reasons[step - 1])
+}
+
+// The same, of any reason that a reader might think of at this step.
+pub spec fn is_true(board: Board, clues: Clues, key: Key, step: Int, reason: Reason) -> Bool {
+  size = board.cells.size
   names_given_clues(clues, reason) and match reason {
     :satisfied(count) => needs(board, clues, key, step, count) == 0
     :crowded(count) =>

@@ -1,0 +1,102 @@
+// What a grade means, as a reader understands it. Only claims use these.
+import ./board { Board }
+import ./grades { Grade, Kind }
+import ./puzzles { Clues, Key, Reason }
+import ./rules { is_open, is_true, told_by }
+
+// Every open neighbor of one count also touches the other.
+pub spec fn is_within(board: Board, key: Key, step: Int, inner: Int, outer: Int) -> Bool {
+  every cell in 0..key.steps.size {
+    if is_open(key, step, cell) and board.are_neighbors(inner, cell) {
+      board.are_neighbors(outer, cell)
+    }
+  }
+}
+
+// The kind of step that this reason would make, if it were used at this step.
+pub spec fn kind_of(board: Board, key: Key, step: Int, reason: Reason) -> Kind? {
+  match reason {
+    :satisfied(_) | :crowded(_) => Kind.single
+    :comparison(more, fewer) => if is_within(board, key, step, more, fewer)
+        or is_within(board, key, step, fewer, more) {
+      Kind.nested
+    } else {
+      Kind.crossing
+    }
+    :triple(_) => Kind.triple
+    :total => none
+  }
+}
+
+pub spec fn difficulty(kind: Kind) -> Int {
+  match kind {
+    :single => 1
+    :nested => 2
+    :crossing => 3
+    :triple => 4
+  }
+}
+
+pub spec fn hardest_kind(grade: Grade) -> Kind {
+  match grade {
+    :gentle => :nested
+    :tricky => :crossing
+    :fiendish => :triple
+  }
+}
+
+pub spec fn is_easier(board: Board, key: Key, step: Int, reason: Reason, than: Kind) -> Bool {
+  kind_of(board, key, step, reason) is some(kind) and difficulty(kind) < difficulty(than)
+}
+
+// The reason is true at this step, and would decide a cell.
+pub spec fn would_help(board: Board, clues: Clues, key: Key, step: Int, reason: Reason) -> Bool {
+  is_true(board, clues, key, step, reason) and any cell in 0..key.steps.size {
+    is_open(key, step, cell) and told_by(board, key, reason, cell) is not none
+  }
+}
+
+pub spec fn nothing_easier_helps(
+  board: Board,
+  clues: Clues,
+  key: Key,
+  step: Int,
+  kind: Kind,
+) -> Bool {
+  every reason: Reason {
+    if is_easier(board, key, step, reason, kind) { not would_help(board, clues, key, step, reason) }
+  }
+}
+
+// Unless it's the total's, the step is of a kind that the grade allows, and of the easiest kind
+// that would decide a cell anywhere on the board.
+pub spec fn suits_grade(board: Board, clues: Clues, key: Key, step: Int, grade: Grade) -> Bool {
+  if 1 <= step <= key.reasons.size
+      and kind_of(board, key, step, key.reasons[step - 1]) is some(kind) {
+    difficulty(kind) <= difficulty(hardest_kind(grade))
+      and nothing_easier_helps(board, clues, key, step, kind)
+  } else {
+    true
+  }
+}
+
+pub spec fn open_count(key: Key, step: Int) -> Int {
+  key.steps.count(decided_at => decided_at >= step)
+}
+
+pub spec fn is_hard_step(board: Board, key: Key, step: Int, grade: Grade) -> Bool {
+  1 <= step <= key.reasons.size
+    and kind_of(board, key, step, key.reasons[step - 1]) == hardest_kind(grade)
+    and open_count(key, step) > 6
+}
+
+// Counts the hard steps, up to and including `last`.
+pub spec fn hard_steps(board: Board, key: Key, grade: Grade, last: Int) -> Int {
+  if last <= 0 { return 0 }
+  hard_steps(board, key, grade, last - 1) + Int(is_hard_step(board, key, last, grade))
+}
+
+pub spec fn has_grade(board: Board, clues: Clues, key: Key, grade: Grade) -> Bool {
+  hard_steps(board, key, grade, key.reasons.size) >= 3
+    and every step in 1..key.reasons.size + 1 { suits_grade(board, clues, key, step, grade) }
+}
