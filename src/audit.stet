@@ -1,8 +1,9 @@
 // The last check of a puzzle before it's printed. It shares no reasoning with the solver.
+import ./any_order { grade_is_true }
 import ./board { Board }
 import ./comparisons { has_formation, is_needless_comparison }
 import ./counting { reason_is_true }
-import ./grade_rules { has_grade }
+import ./grade_rules { easier_kinds_get_stuck, has_grade }
 import ./grades { Grade }
 import ./grading { deserves_grade }
 import ./puzzles { Clues, Key, Reason, max_last_cells }
@@ -46,6 +47,8 @@ pub type Puzzle {
   // A graded key keeps to its grade's kinds of step, and always takes the easiest that would help.
   // It uses the hardest at least three times with more than six cells open.
   claim if @grade is some(grade) { has_grade(@board, @clues, @key, grade) }
+  // A reader who knows only the easier kinds always has more than six cells open, whatever they do.
+  claim if @grade is some(grade) { easier_kinds_get_stuck(@board, @clues, grade) }
 
 spec fn has_one_answer(board: Board, clues: Clues, key: Key) -> Bool {
   every layout: List<Bool> {
@@ -109,8 +112,9 @@ pub fn approve(
   }
 
   if clues.total is not none and not is_total_needed(board, clues, key) { fail Flaw.needless_total }
-  if grade is some(claimed) and not deserves_grade(board, clues, key, claimed) {
-    fail Flaw.wrong_grade
+  if grade is some(claimed) {
+    if not deserves_grade(board, clues, key, claimed) { fail Flaw.wrong_grade }
+    proof grade_is_true(board, clues, key, claimed)
   }
 
   prove every layout: List<Bool> {

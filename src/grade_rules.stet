@@ -2,7 +2,7 @@
 import ./board { Board }
 import ./grades { Grade, Kind }
 import ./puzzles { Clues, Key, Reason }
-import ./rules { is_open, is_true, told_by }
+import ./rules { does_as_told, has_true_reason, is_open, is_true, shows_count, told_by }
 
 // Every open neighbor of one count also touches the other.
 pub spec fn is_within(board: Board, key: Key, step: Int, inner: Int, outer: Int) -> Bool {
@@ -99,4 +99,32 @@ pub spec fn hard_steps(board: Board, key: Key, grade: Grade, last: Int) -> Int {
 pub spec fn has_grade(board: Board, clues: Clues, key: Key, grade: Grade) -> Bool {
   hard_steps(board, key, grade, key.reasons.size) >= 3
     and every step in 1..key.reasons.size + 1 { suits_grade(board, clues, key, step, grade) }
+}
+
+// A reader's own work on a sheet, in any order, with just the kinds of step that are easier than
+// this one. It's set down as a key is, and a cell that's still open has a number after the last
+// step's.
+pub spec fn is_easier_work(board: Board, clues: Clues, work: Key, kind: Kind) -> Bool {
+  work.steps.size == board.cells.size
+    and work.truffles.size == board.cells.size
+    and every cell in 0..work.steps.size {
+      if shows_count(clues, cell) {
+        work.steps[cell] == 0 and not work.truffles[cell]
+      } else {
+        work.steps[cell] >= 1
+      }
+    }
+    and every step in 1..work.reasons.size + 1 {
+      is_easier(board, work, step, work.reasons[step - 1], kind)
+        and has_true_reason(board, clues, work, step)
+        and does_as_told(board, work, step)
+    }
+}
+
+pub spec fn easier_kinds_get_stuck(board: Board, clues: Clues, grade: Grade) -> Bool {
+  every work: Key {
+    if is_easier_work(board, clues, work, hardest_kind(grade)) {
+      open_count(work, work.reasons.size + 1) > 6
+    }
+  }
 }
