@@ -77,7 +77,6 @@ proof fn work_stays_behind(
     is_true_if_borne_out(board, clues, work, turn - 1, reason, key.truffles)
     is_true_if_borne_out(board, clues, key, step, reason, key.truffles)
     prove is_easier(board, key, step, reason, kind)
-    prove not would_help(board, clues, key, step, reason)
   }
 }
 

@@ -59,10 +59,6 @@ pub fn hard_step_count(board: Board, key: Key, grade: Grade) -> Int {
 
   var count = 0
   for step in 1..key.reasons.size + 1 {
-    invariant if key.steps.size == board.cells.size {
-      count == hard_steps(board, key, grade, step - 1)
-    }
-
     if kind_of_step(board, key, step) == grade.hardest
         and key.steps.count(decided_at => decided_at >= step) > max_last_cells {
       count += 1

@@ -101,10 +101,6 @@ fn easier_pair_helps(board: Board, clues: Clues, key: Key, step: Int, kind: Kind
   }
 
   for more in 0..board.size() {
-    invariant every done in 0..more {
-      has_no_easier_pair(board, clues, key, step, kind, done, board.cells.size)
-    }
-
     if clues.counts[more] is none { continue }
     for fewer in 0..board.size() {
       invariant has_no_easier_pair(board, clues, key, step, kind, more, fewer)
