@@ -225,3 +225,20 @@ test "a graded key never replaces the sheet" with scenarios {
     expect read_file("both.svg") is some(page) and page.contains("Count the Buried Truffles")
   })
 }
+
+// These checksums were taken before there were grades.
+test "without a grade, both pages are as they always were, byte for byte" with scenarios {
+  (options, checksum) = each(
+    ("--seed 6 --size small", 807_848_185),
+    ("--seed 7", 586_023_445),
+    ("--seed 10 --tiling rosette --size large --ending counts", 558_795_495),
+  )
+
+  with_tool(() => {
+    sheet_svg = run_command("{options} -k key.svg").stdout
+    pages = sheet_svg + (read_file("key.svg") else panic("the key is saved"))
+    var sum = 0
+    for byte in pages.bytes { sum = (31 * sum + Int(byte)) % 1_000_000_007 }
+    expect sum == checksum
+  })
+}

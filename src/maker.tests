@@ -104,11 +104,11 @@ test "a seed repeats its puzzle, and another seed doesn't" {
 
 // A checksum of the boards, counts, answers and steps of a tiling's puzzles, in each size and
 // ending.
-fn fingerprint(tiling: Tiling) -> Int {
+fn fingerprint(tiling: Tiling, grade: Grade? = none) -> Int {
   var sum = 0
   for scale in Scale.all {
     for ending in Ending.all {
-      puzzle = make(Recipe { tiling, scale, ending, seed: 7 })
+      puzzle = make(Recipe { tiling, scale, ending, seed: 7, grade })
       numbers = puzzle.board.cells.flat_map(cell => cell.corners.flat_map(at => [at.x, at.y]))
         + puzzle.clues.counts.map(count => count else -1)
         + puzzle.key.truffles.map(is_truffle => Int(is_truffle))
@@ -123,7 +123,16 @@ fn fingerprint(tiling: Tiling) -> Int {
 // An editor may come back for the key of a puzzle that's already in print.
 test "a recipe makes the puzzle that it always has" {
   set_time_limit(120s)
-  expect Tiling.all.map(fingerprint) == [143_057_422, 608_505_764, 625_882_178]
+  expect Tiling.all.map(tiling => fingerprint(tiling)) == [143_057_422, 608_505_764, 625_882_178]
+}
+
+test "a graded recipe makes the puzzle that it always has" {
+  set_time_limit(120s)
+  expect [
+    fingerprint(:rosette, :gentle),
+    fingerprint(:quilt, :tricky),
+    fingerprint(:meadow, :fiendish),
+  ] == [205_676_800, 733_386_375, 83_494_143]
 }
 
 // Judges a grid such as "##. *..", with # for a count and a star for a truffle.
