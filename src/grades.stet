@@ -11,9 +11,9 @@ pub fn Kind.is_easier_than(self, other: Kind) -> Bool { Int(self) < Int(other) }
 // `max_steps` is how many the key's page has room for, beside that grade's guide and a large
 // rosette.
 pub table Grade | title: Str | hardest: Kind | max_steps: Int {
-  gentle        | "Gentle"   | :nested       | 78
-  tricky        | "Tricky"   | :crossing     | 75
-  fiendish      | "Fiendish" | :triple       | 66
+  gentle        | "Gentle"   | :nested       | 72
+  tricky        | "Tricky"   | :crossing     | 69
+  fiendish      | "Fiendish" | :triple       | 63
 }
 
 // How many hard steps a puzzle needs to earn its grade.
