@@ -1,7 +1,8 @@
 # Notes
 
 ## Open questions about the spec
-None.
+- **Must every step of the hardest kind have more than six cells open, or just three of them?** I took it
+  as three. Others of that kind may come among the last six cells, and they count in the tally.
 
 ## Rules that must always hold
 1. Every count is exact, under the meaning of neighbor that the sheet pictures.
@@ -41,8 +42,8 @@ None.
 - The truffles in the pictures of neighbors are made up, and say nothing about the answer.
 - The key names the counts by letters, which go under them and leave out I and O. They're in the reading
   order of the cells' middles, so a triangle may come before a square that's to its left.
-- The key is one page, each label stays inside its cell, and nothing overlaps. A list of more than 48
-  steps has four columns, in smaller print, to leave room for the board.
+- The key is one page, each label stays inside its cell, and nothing overlaps. With no grade, a list of
+  more than 48 steps has four columns, in smaller print, to leave room for the board.
 - The sheet is written before the key. If both would go to one file, even through standard output, it
   keeps the sheet, and that counts as a mistake in the options.
 - The exit code is 2 for a mistake in the options, and 1 if a file can't be saved or the search gives up.
@@ -58,13 +59,17 @@ None.
      pooled. They're compared, either way round, with a third count that shares an open cell with each.
      The key says "A needs 1 more than B and C." or "B and C need 1 more than A."
 - The hardest kind is nested in a gentle puzzle, crossing in a tricky one and triple in a fiendish one.
-  At least three steps of that kind begin with more than six cells open. Others may come later.
+  At least three steps of that kind begin with more than six cells open.
 - A graded key always takes the easiest kind that would decide a cell anywhere on the board.
 - The total's step is of no kind. It has no bearing on the grade, and isn't in the tally.
 - A puzzle never opens with a triple, but triples count toward the third of steps that are comparisons.
 - Every grade works with every tiling, size and ending, in under ten seconds, on the board that the seed
   lays without a grade.
-- Both pages show the grade near the title. A fiendish sheet warns that some steps take three counts at
+- Both pages show the grade above the title. A fiendish sheet warns that some steps take three counts at
   once. The key's command ends with the grade's option.
-- A graded key's list names each comparison's kind, and its guide says so. It has a tally of the kinds
-  that it uses. Only a fiendish key mentions the triple, and its guide teaches it.
+- A graded key's list names each comparison's kind in italics after its sentence, and its guide says so.
+  Above the list is a tally of the kinds that it uses. Only a fiendish key mentions the triple, and its guide teaches it.
+- A graded key's guide is in smaller print. Its list has two columns, or three smaller ones if it has more
+  than 34 steps.
+- To fit its page, a gentle key has at most 72 steps, a tricky one 69 and a fiendish one 63. The search
+  passes over a longer one.

@@ -15,6 +15,7 @@ at least a third of its steps are comparisons. By default, its last few cells ne
     out/truffles > sheet.svg
     out/truffles --seed 7 --tiling rosette --size small --out sheet.svg --key key.svg
     out/truffles --tiling meadow --size large --ending counts --out sheet.svg --key key.svg
+    out/truffles --grade fiendish --out sheet.svg --key key.svg
 
 | Option | |
 |-|-|
@@ -24,9 +25,24 @@ at least a third of its steps are comparisons. By default, its last few cells ne
 | `--tiling` | `rosette` rings each octagon with squares and triangles. `quilt` cuts up some octagons of a tiled floor. `meadow` scatters octagons over a grid. The last two differ with the seed, which also picks the tiling by default. |
 | `--size` | `small` (about 65 cells), `medium` (about 115, the default) or `large` (150 to 210, which can take a few seconds). |
 | `--ending` | `total` (the default), or `counts` for a puzzle that doesn't need the total and doesn't print it. |
+| `--grade` | `gentle`, `tricky` or `fiendish`, as below. Without it, a puzzle has no grade, and may need any comparison of two counts. |
 
 If both pages would go to one file, the command keeps the sheet and reports the mistake. But it can't
 see where a pipe leads, so `truffles -k a.svg | tee a.svg` can't be detected, and loses the sheet.
+
+## Grades
+
+There are four kinds of step. Easiest first:
+
+| Kind | | It's the hardest in |
+|-|-|-|
+| single | One count has all its truffles, or needs all its open cells. | |
+| nested | A comparison where every open cell of one count also touches the other. | `gentle` |
+| crossing | A comparison where each count has open cells of its own. | `tricky` |
+| triple | Two counts that share no open cell act as one, and are compared with a third that shares an open cell with each. | `fiendish` |
+
+Both pages show the grade above the title. The key names each comparison's kind after its sentence,
+and has a tally of the kinds. A seed lays the same board at every grade, with different truffles and counts.
 
 ## What's proved, and what's tested
 
@@ -40,18 +56,25 @@ and nothing is printed if that fails. It's **proved** that in any puzzle that pa
 - Each step's reason is true when the reader gets to it, and the step has just the cells that the
   reason decides. A count that has all its truffles empties its open neighbors, and one that needs
   them all fills them. A comparison fills the open cells that only one count touches, and
-  empties those that only the other touches, when the first needs just that many more truffles.
+  empties those that only the other touches, when the first needs just that many more truffles. A triple
+  does the same with two counts on one side, which share no open cell, though each shares one with the third.
 - Two counts are compared only if they share an open cell, and no count would decide any cell by itself.
 - The total is given just when the last step uses it. That step has six cells at most, and the counts
   alone would leave each of them in doubt.
+- If it has a grade, its key finishes with just that grade's kinds of step, and the total if it's given.
+  Each step but the total's is of the easiest kind that would decide a cell anywhere on the board. At least
+  three are of the grade's hardest kind, and begin with more than six cells open.
+- A reader who takes only steps of the easier kinds always has more than six cells open, in whatever
+  order they work (src/any_order.stet).
 
 It's also proved that the key's arithmetic is right: what a count needs, and what the total leaves, is
 the printed number less the truffles found so far. Putting those numbers in sentences is only tested.
 
-The search **checks on every run** that a puzzle opens with a comparison, that at least a third of its
-steps are comparisons, that no count is 0, that it ends as `--ending` asked, and that each of the total's
-cells touches a count. It's proved that both pages are drawn from one puzzle, which has passed those
-checks and the audit.
+The search **checks on every run** that a puzzle opens with a comparison of two counts, that at least a
+third of its steps are comparisons or triples, that no count is 0, that it ends as `--ending` asked, that
+each of the total's cells touches a count, and that a graded key has no more steps than its page is laid
+out for. It's proved that both pages are drawn from one puzzle, which has passed those checks and the
+audit, at the grade that the search was asked for.
 
 The proofs take two cells to be neighbors if they have a corner in common, and they stop short of the
 SVG. These are **only tested**:
@@ -61,12 +84,16 @@ SVG. These are **only tested**:
 - That the pages show the audited puzzle, with the right letters and sentences. For that, a reader
   (src/reader.tests) is given just the two pages, and solves the sheet by taking the key at its word.
 - That the key's guide is true. The same reader tries its rule on every pair of counts at every step,
-  and on generated pairs, against what the two counts really decide.
+  and on generated pairs, against what the two counts really decide. The rule for a triple is tried
+  on generated triples.
+- That the pages print the audited grade, and the right kinds and tally. The reader works those out for itself.
 - That the pictures of neighbors are right.
 - That no print is under 6.5 points on A4, each label stays inside its cell, and no text overlaps. The
-  key's layout is tried with every number of steps that a board allows. Text widths are estimated, and
+  key's layout is tried with every number of steps that a board or a grade allows. Text widths are estimated, and
   not measured in a real font.
 - That the sheet has no command, and that a recipe makes the same puzzle from one version to the next.
+  Three pairs of pages with no grade are held to the bytes that they had before there were grades.
+- That a key with no grade has no triple, and that a grade doesn't change a seed's board.
 - That the options are obeyed, and that the key never goes to the sheet's file, except through a pipe.
-- That the search finds a puzzle at all, and that the audit accepts it.
+- That the search finds a puzzle at all, and that the audit accepts it. A graded one has ten seconds.
 - That three cells in ten hold a truffle.
