@@ -70,6 +70,6 @@
 - A graded key's list names each comparison's kind in italics after its sentence, and its guide says so.
   Above the list is a tally of the kinds that it uses. Only a fiendish key mentions the triple, and its guide teaches it.
 - A graded key's guide is in smaller print. Its list has two columns, or three smaller ones if it has more
-  than 34 steps.
+  than 32 steps.
 - To fit its page, a gentle key has at most 72 steps, a tricky one 69 and a fiendish one 63. The search
   passes over a longer one.

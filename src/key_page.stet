@@ -115,7 +115,7 @@ fn Layout.new(step_count: Int, grade: Grade?) -> Layout {
 table list_style(is_graded: Bool, step_count: Int) -> (Int, F64, F64) {
   false | 0..=48 => (3, 15.0, 11.5)
   false | _      => (4, 12.0, 10.0)
-  true  | 0..=34 => (2, 15.0, 11.5)
+  true  | 0..=32 => (2, 15.0, 11.5)
   true  | _      => (3, 12.5, 9.5)
 }
 
