@@ -1,8 +1,10 @@
 # Notes
 
 ## Open questions about the spec
-- **Must every step of the hardest kind have more than six cells open, or just three of them?** I took it
-  as three. Others of that kind may come among the last six cells, and they count in the tally.
+- **What should happen when a head start would do all of the hard work?** A small puzzle's hardest steps,
+  or all its comparisons, may be among its first ten. Filling them in would break rule 11 or rule 6, so I
+  stop the head start just before the last of them, and the command says so. It could refuse instead.
+  This may leave the reader just one step of the hardest kind, which is all that rule 11 needs.
 
 ## Rules that must always hold
 1. Every count is exact, under the meaning of neighbor that the sheet pictures.
@@ -15,11 +17,14 @@
 6. I get ahead by comparing overlapping neighborhoods, and not just by reading one count at a time.
 7. Every board mixes squares, triangles and octagons, and cells that look as if they touch do touch.
 8. The same options and seed give the same board, counts, answer and order of steps as they always have.
-   A command without `--grade` makes the same pages as it did before there were grades.
+   A command without `--grade` makes the same pages as it did before there were grades, and one without
+   `--head-start` makes the same pages as it did before there were head starts.
 9. Whatever a page tells me about solving is true if I take it at its word, on any puzzle.
 10. No print on either page is under 6.5 points on A4.
 11. The printed grade is true. If I know that grade's kinds of step, I can finish, with the total if it's
     given. If I know only the easier kinds, I get stuck with more than six cells open, in whatever order I work.
+12. Every mark on the sheet's board agrees with the key, and a step is filled in whole or not at all.
+13. The command on the key makes the same two pages again.
 
 ## Other rules
 - A puzzle ends on the total unless `--ending counts` is given.
@@ -59,17 +64,30 @@
      pooled. They're compared, either way round, with a third count that shares an open cell with each.
      The key says "A needs 1 more than B and C." or "B and C need 1 more than A."
 - The hardest kind is nested in a gentle puzzle, crossing in a tricky one and triple in a fiendish one.
-  At least three steps of that kind begin with more than six cells open.
+  At least three steps of that kind begin with more than six cells open. Others may come later, and they
+  count in the tally.
 - A graded key always takes the easiest kind that would decide a cell anywhere on the board.
 - The total's step is of no kind. It has no bearing on the grade, and isn't in the tally.
 - A puzzle never opens with a triple, but triples count toward the third of steps that are comparisons.
 - Every grade works with every tiling, size and ending, in under ten seconds, on the board that the seed
   lays without a grade.
 - Both pages show the grade above the title. A fiendish sheet warns that some steps take three counts at
-  once. The key's command ends with the grade's option.
+  once. The key's command ends with the grade's option, unless a head start's follows it.
 - A graded key's list names each comparison's kind in italics after its sentence, and its guide says so.
   Above the list is a tally of the kinds that it uses. Only a fiendish key mentions the triple, and its guide teaches it.
 - A graded key's guide is in smaller print. Its list has two columns, or three smaller ones if it has more
   than 32 steps.
 - To fit its page, a gentle key has at most 72 steps, a tricky one 69 and a fiendish one 63. The search
   passes over a longer one.
+
+## Rules for a head start
+- `--head-start` is a whole number from 1 to 10. Any other value is a mistake, whose message names the
+  option and its range. It goes with any tiling, size, ending and grade, and doesn't change the puzzle.
+- The sheet fills in the cells of the key's first steps, with a truffle or, in an empty cell, a small cross.
+  Each mark stays inside its cell, and has no step number. The counts and any total include the truffles shown.
+- Under the rules, and under any fiendish warning, the sheet says "We've made a start for you. A cross marks
+  an empty cell."
+- A head start never fills in a graded key's last step of the hardest kind that begins with more than six cells
+  open, or the last comparison of a key with no grade. It stops just before that step. The command then
+  says on standard error how many steps it filled in and why, and the exit code is still 0.
+- The key is the same as without a head start, but that its command ends with the option as it was asked for.
