@@ -226,6 +226,16 @@ test "a graded key never replaces the sheet" with scenarios {
   })
 }
 
+fn expect_checksum(options: Str, checksum: Int) {
+  with_tool(() => {
+    sheet_svg = run_command("{options} -k key.svg").stdout
+    pages = sheet_svg + (read_file("key.svg") else panic("the key is saved"))
+    var sum = 0
+    for byte in pages.bytes { sum = (31 * sum + Int(byte)) % 1_000_000_007 }
+    expect sum == checksum
+  })
+}
+
 // These checksums were taken before there were grades.
 test "without a grade, both pages are as they always were, byte for byte" with scenarios {
   (options, checksum) = each(
@@ -234,11 +244,16 @@ test "without a grade, both pages are as they always were, byte for byte" with s
     ("--seed 10 --tiling rosette --size large --ending counts", 558_795_495),
   )
 
-  with_tool(() => {
-    sheet_svg = run_command("{options} -k key.svg").stdout
-    pages = sheet_svg + (read_file("key.svg") else panic("the key is saved"))
-    var sum = 0
-    for byte in pages.bytes { sum = (31 * sum + Int(byte)) % 1_000_000_007 }
-    expect sum == checksum
-  })
+  expect_checksum(options, checksum)
+}
+
+// These were taken before there were head starts.
+test "without a head start, graded pages are as they always were, byte for byte" with scenarios {
+  (options, checksum) = each(
+    ("--seed 6 --size small --grade gentle", 949_716_582),
+    ("--seed 7 --tiling quilt --grade tricky", 106_262_548),
+    ("--seed 6 --tiling rosette --size small --grade fiendish", 90_782_102),
+  )
+
+  expect_checksum(options, checksum)
 }
