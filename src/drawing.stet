@@ -105,6 +105,8 @@ fn View.position(self, point: Point) -> Position {
 // The largest circle that fits in a cell, where anything that's written in the cell has to go.
 pub data Room { middle: Position, radius: F64 }
 
+pub fn Room.inset(self, by: F64) -> Room { Room { ..self, radius: @radius - by } }
+
 pub fn View.room(self, cell: Cell) -> Room {
   corners = cell.corners.map(corner => @position(corner))
   if cell.shape is :triangle { return incircle(corners[0], corners[1], corners[2]) }
@@ -177,4 +179,12 @@ pub fn truffle(room: Room) -> Html {
   }
 
   "<path class=\"truffle\" d=\"{path}Z\" fill=\"{truffle_fill}\"/>\n"
+}
+
+pub fn cross(room: Room) -> Html {
+  reach = 0.24 * room.font_size()
+  (left, right) = (number(room.middle.x - reach), number(room.middle.x + reach))
+  (top, bottom) = (number(room.middle.y - reach), number(room.middle.y + reach))
+  path = "M{left} {top}L{right} {bottom}M{right} {top}L{left} {bottom}"
+  "<path class=\"cross\" d=\"{path}\" stroke=\"{ink}\" stroke-width=\"2\" stroke-linecap=\"round\"/>\n"
 }

@@ -9,7 +9,7 @@ import ./sheet
 import ./tilings { Scale, Tiling }
 
 // Both pages are drawn from a puzzle that the maker returned, so its claims hold for them.
-claim before sheet.draw(board, clues, grade, _) {
+claim before sheet.draw(board, clues, grade, _, _) {
   any maker.make(_) returned made {
     board.cells == made.board.cells and clues == made.clues and grade == made.grade
   }

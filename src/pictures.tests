@@ -10,7 +10,12 @@ pub data DrawnCell {
   prints: List<Print> = [],
   has_truffle: Bool = false,
   truffle_color: Text? = none,
+  has_cross: Bool = false,
+  marks: List<DrawnMark> = [],
 }
+
+// A truffle or a cross. Its ink goes `spread` beyond the points of its path.
+pub data DrawnMark { points: List<(F64, F64)>, spread: F64, color: Text }
 
 // How a line of a cell's label is set. (x, y) is the middle of its baseline.
 pub data Print { x: F64, y: F64, size: F64, color: Text, words: Text }
@@ -72,10 +77,52 @@ pub fn read_cells(svg: Str, id: Str) -> List<DrawnCell> {
       cells[at].has_truffle = true
       cells[at].truffle_color = between(line, "fill=\"", "\"")
       cells[at].labels.clear()  // It covers whatever was written before it.
+      cells[at].marks.push(read_truffle(line))
+    } else if line.contains("class=\"cross\"") {
+      cross = read_cross(line)
+      at = find_cell(cells, cross.points[0])
+      cells[at].has_cross = true
+      cells[at].marks.push(cross)
     }
   }
 
   cells
+}
+
+// A truffle's edge is a ring of short clockwise arcs. This takes nine points along each.
+fn read_truffle(element: Str) -> DrawnMark {
+  pieces = between(element, "d=\"M", "Z").split('A').list()
+  var from = point(pieces[0], " "), points = List<(F64, F64)>()
+  for piece in pieces[1..] {
+    (radii, some(end)) = piece.cut_text(" 0 0 1 ") else panic("not a short arc: {piece}")
+    (radius, to) = (point(radii, " ").0, point(end, " "))
+    (dx, dy) = (to.0 - from.0, to.1 - from.1)
+    chord = dx.hypot(dy)
+    for eighths in 0..=8 {
+      share = F64(eighths) / 8.0
+      bulge = (radius.powi(2) - (chord * (share - 0.5)).powi(2)).sqrt()
+        - (radius.powi(2) - (chord / 2.0).powi(2)).sqrt()
+      points.push(
+        (from.0 + share * dx + bulge * dy / chord, from.1 + share * dy - bulge * dx / chord)
+      )
+    }
+
+    from = to
+  }
+
+  DrawnMark { points, spread: 0.0, color: between(element, "fill=\"", "\"") }
+}
+
+// A cross is the two diagonals of a box.
+fn read_cross(element: Str) -> DrawnMark {
+  points = between(element, "d=\"M", "\"").replace("M", "L").split('L').map(end => point(end, " "))
+  [(left, top), (right, bottom), ..] = points else panic("a cross has a first stroke")
+  expect points[2..] == [(right, top), (left, bottom)] and min(right - left, bottom - top) >= 6.0
+  DrawnMark {
+    points,
+    spread: length(element, "stroke-width") / 2.0,
+    color: between(element, "stroke=\"", "\""),
+  }
 }
 
 // A tspan inherits from the text that it's in.
@@ -135,7 +182,7 @@ fn read_texts(svg: Str) -> List<DrawnText> {
         else => 0.0
       },
       is_bold: line.contains("font-weight=\"bold\""),
-      words: between(line, ">", "<").trim_end(),
+      words: between(line, ">", "<").trim_end().replace("&#39;", "'"),
       mark: if line.contains("<tspan") {
         between(line, " <tspan font-style=\"italic\">", "</tspan></text>")
       } else {

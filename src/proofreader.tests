@@ -91,6 +91,17 @@ fn helvetica_width(character: u8) -> F64 {
   }
 }
 
+// Each mark on a sheet's board is dark, has its cell to itself, and is clear of the cell's outline.
+pub fn expect_clear_marks(sheet_svg: Str) {
+  for cell in read_cells(sheet_svg, "board") {
+    expect cell.marks.size + cell.prints.size <= 1
+    for mark in cell.marks {
+      clearance = mark.spread + cell.line_width / 2.0
+      expect not is_pale(mark.color) and mark.points.all(place => cell.holds(place, clearance))
+    }
+  }
+}
+
 // The key says that the counts are green.
 pub fn expect_green_counts(sheet_svg: Str, key_svg: Str) {
   (printed, solved) = (read_cells(sheet_svg, "board"), read_cells(key_svg, "board"))

@@ -3,11 +3,14 @@
 // The most cells that are left to the total. A reader can try every way to fill so few.
 pub const max_last_cells = 6
 
-// All that the sheet tells a reader, apart from the board.
+// All that the sheet tells a reader, apart from the board and any head start.
 pub data Clues {
   counts: List<Int?>,  // none for a cell that the reader has to decide
   total: Int? = none,
 }
+
+// What a head start puts in a cell. A cross says that it's empty.
+pub type Mark = truffle | cross
 
 // Why some cells can be decided. Each Int is a cell that shows a count.
 pub type Reason =
