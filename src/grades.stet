@@ -52,6 +52,11 @@ fn lies_within(board: Board, key: Key, step: Int, inner: Int, outer: Int) -> Boo
 
 // A *hard step* is of the grade's hardest kind, and comes too early for the reader to get around it
 // by trying every way to fill the last cells.
+pub fn is_hard(board: Board, key: Key, step: Int, grade: Grade) -> Bool {
+  kind_of_step(board, key, step) == grade.hardest
+    and key.steps.count(decided_at => decided_at >= step) > max_last_cells
+}
+
 pub fn hard_step_count(board: Board, key: Key, grade: Grade) -> Int {
   claim if key.steps.size == board.cells.size {
     result == hard_steps(board, key, grade, key.reasons.size)
@@ -59,10 +64,7 @@ pub fn hard_step_count(board: Board, key: Key, grade: Grade) -> Int {
 
   var count = 0
   for step in 1..key.reasons.size + 1 {
-    if kind_of_step(board, key, step) == grade.hardest
-        and key.steps.count(decided_at => decided_at >= step) > max_last_cells {
-      count += 1
-    }
+    if is_hard(board, key, step, grade) { count += 1 }
   }
 
   count

@@ -147,6 +147,46 @@ fn expect_to_get_stuck(start: Reader, skills: [Skill]) {
   }
 }
 
+// Expects the sheet to have just the marks of the key's first steps. That's as many as were asked
+// for, unless one more would let the reader do without the skill that the pages promise. Returns
+// how many there are.
+pub fn follow_head_start(sheet_svg: Str, key_svg: Str, asked: Int) -> Int {
+  (printed, solved) = (read_cells(sheet_svg, "board"), read_cells(key_svg, "board"))
+  var reader = Reader(printed, solved, read_total(sheet_svg)), done = Finding {}, given = 0
+  marked = Finding {
+    truffles: positions(printed).filter(at => printed[at].has_truffle),
+    empty: positions(printed).filter(at => printed[at].has_cross),
+  }
+
+  for (_, sentence, _) in read_steps(key_svg).first_items(asked) {
+    var ahead = copy reader
+    (found, _) = ahead.follow(sentence)
+    ahead.pencil_in(found)
+    if not needs_skill(ahead, skills_for(sheet_svg)) { break }
+
+    reader = ahead
+    done.truffles.extend(found.truffles)
+    done.empty.extend(found.empty)
+    given += 1
+  }
+
+  expect marked == Finding { truffles: done.truffles.sorted(), empty: done.empty.sorted() }
+  given
+}
+
+// Whether a reader can't get by without a grade's hardest kind of step. With no grade, it's whether
+// single counts leave more than the total's step.
+fn needs_skill(start: Reader, skills: [Skill]) -> Bool {
+  easier = if skills.is_empty() { [Skill.single] } else { copy skills[..skills.size - 1] }
+  var reader = copy start
+  while easier.flat_map(skill => reader.findings(skill)).first() is some(found) {
+    reader.pencil_in(found)
+  }
+
+  if not skills.is_empty() { return reader.open.size > 6 }
+  not reader.findings(:nested).is_empty() or not reader.findings(:crossing).is_empty()
+}
+
 // Returns the cells that a reader would get wrong by comparing these two counts at the start.
 pub fn misjudged_cells(sheet_svg: Str, key_svg: Str, first: Str, second: Str) -> List<Int> {
   expect_guide(sheet_svg, key_svg)
