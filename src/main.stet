@@ -3,8 +3,10 @@ import cli
 import io
 import ./audit { Puzzle }
 import ./grades { Grade }
+import ./head_start
 import ./key_page
 import ./maker { Ending, Recipe }
+import ./puzzles { Mark }
 import ./sheet
 import ./tilings { Scale, Tiling }
 
@@ -31,6 +33,7 @@ data Options {
   size: Scale = :medium,    // the board's size
   ending: Ending = :total,  // what decides the last cells
   grade: Grade?,            // how hard its hardest steps are (it has no grade if it's left out)
+  head_start: HeadStart?,   // fill in the key's first N steps on the sheet (1 to 10)
 }
 
 Options is cli.Cli {
@@ -39,7 +42,24 @@ Options is cli.Cli {
   tiling as "--tiling",
   size as "--size",
   ending as "--ending",
-  grade as "--grade"
+  grade as "--grade",
+  head_start as "--head-start N"
+}
+
+// A plain Int would be refused without its range if it weren't a number at all.
+type HeadStart { step_count: StepCount }
+type StepCount = Int where 1 <= it <= 10
+
+HeadStart is Shown {
+  fn text(self) -> Text { "{@step_count}" }
+}
+
+HeadStart is FromText {
+  misfit = "has to be a whole number from 1 to 10"
+
+  fn read(text: Str) -> HeadStart? {
+    HeadStart { step_count: try StepCount.of(try text.to_int()) }
+  }
 }
 
 fn Options.recipe(self) -> Recipe {
@@ -48,32 +68,47 @@ fn Options.recipe(self) -> Recipe {
   Recipe { tiling, scale: @size, ending: @ending, seed, grade: @grade }
 }
 
-// The command that makes this puzzle again.
-fn command_for(recipe: Recipe) -> Text {
+// The command that makes the same two pages again.
+fn command_for(recipe: Recipe, start: HeadStart?) -> Text {
   grade_option = recipe.grade.map(grade => " --grade {grade.name}") else ""
+  start_option = start.map(steps => " --head-start {steps}") else ""
   "truffles --seed {recipe.seed} --tiling {recipe.tiling.name} --size {recipe.scale.name}"
-    + " --ending {recipe.ending.name}{grade_option}"
+    + " --ending {recipe.ending.name}{grade_option}{start_option}"
 }
 
 type SameFile {}
 
-fn save(puzzle: Puzzle, recipe: Recipe, sheet_file: Path?, key_file: Path?) {
+fn save(
+  puzzle: Puzzle,
+  marks: Map<Int, Mark>,
+  seed: u32,
+  command: Str,
+  sheet_file: Path?,
+  key_file: Path?,
+) {
   // A save makes a missing file, but also parts an old one from any stream that's open on it. So
   // the names are compared both before and after. A bad name is reported when its turn comes.
   was_one_file = is_one_file(sheet_file, key_file) catch _ { false }
   io.save_or_print(
     sheet_file,
-    add => add(sheet.draw(puzzle.board, puzzle.clues, puzzle.grade, recipe.seed)),
+    add => add(sheet.draw(puzzle.board, puzzle.clues, puzzle.grade, seed, marks)),
   )
   if was_one_file or is_one_file(sheet_file, key_file) { fail SameFile {} }
 
   key_path = key_file else return
-  io.save_or_print(key_path, add => add(key_page.draw(puzzle, recipe.seed, command_for(recipe))))
+  io.save_or_print(key_path, add => add(key_page.draw(puzzle, seed, command)))
 }
 
 // A sheet that's printed goes to a file too, if the shell sends it there.
 fn is_one_file(sheet_file: Path?, key_file: Path?) -> Bool {
   key_file is some(key_path) and io.is_same_file(sheet_file else "/dev/stdout", key_path)
+}
+
+fn report_short_start(steps_given: Int, grade: Grade?) {
+  loss = grade.map(shown => "be {shown.name}") else "need a comparison"
+  io.print_error(
+    "truffles: --head-start stopped after step {steps_given}, or the puzzle would no longer {loss}"
+  )
 }
 
 fn main() -> u8 {
@@ -83,7 +118,11 @@ fn main() -> u8 {
     return io.report(1, "truffles: seed {recipe.seed} gave no good puzzle, so try another")
   }
 
-  save(puzzle, recipe, options.out?.path(), options.key?.path()) catch e {
+  steps_asked = options.head_start?.step_count else 0
+  steps_given = head_start.steps_to_give(puzzle, steps_asked)
+  marks = head_start.marks(puzzle.key, steps_given)
+  command = command_for(recipe, options.head_start)
+  save(puzzle, marks, recipe.seed, command, options.out?.path(), options.key?.path()) catch e {
     return match e {
       SameFile(_) =>
         io.report(2, "truffles: the sheet and the key go to one file, so only the sheet was saved")
@@ -91,5 +130,6 @@ fn main() -> u8 {
     }
   }
 
+  if steps_given < steps_asked { report_short_start(steps_given, puzzle.grade) }
   0
 }

@@ -1,8 +1,8 @@
 // These tests run the real main on a simulated machine.
 import server/scenarios { CommandResult, read_file, run_command }
-import ./pictures { read_cells, read_foot, read_grade, read_smallest_print }
-import ./proofreader { expect_legible }
-import ./reader { follow_key, misjudged_cells }
+import ./pictures { read_cells, read_foot, read_grade, read_guide, read_smallest_print, read_total }
+import ./proofreader { expect_clear_marks, expect_legible }
+import ./reader { follow_head_start, follow_key, misjudged_cells }
 
 fn with_tool(scene: fn()) { scenarios.run(main, autostart: false, scene) }
 
@@ -256,4 +256,84 @@ test "without a head start, graded pages are as they always were, byte for byte"
   )
 
   expect_checksum(options, checksum)
+}
+
+// Returns the sheet and the key.
+fn saved_pages(options: Str, stderr: Str = "") -> (Text, Text) {
+  expect run_command("{options} -o sheet.svg -k key.svg") == CommandResult { stderr }
+  (some(sheet_svg), some(key_svg)) =
+    (read_file("sheet.svg"), read_file("key.svg")) else panic("both pages are saved")
+  (sheet_svg, key_svg)
+}
+
+// Expects the pages to be those without a head start, but for its marks and the key's command,
+// which has to make them again. Returns the sheet.
+fn expect_head_start(options: Str, asked: Int, given: Int, stderr: Str = "") -> Text {
+  (plain_sheet, plain_key) = saved_pages(options)
+  (sheet_svg, key_svg) = saved_pages("{options} --head-start {asked}", stderr)
+  expect follow_head_start(sheet_svg, key_svg, asked) == given
+  follow_key(sheet_svg, key_svg)
+  expect_clear_marks(sheet_svg)
+  expect_legible(sheet_svg)
+  expect_legible(key_svg)
+
+  expect read_guide(sheet_svg).contains("We've made a start for you. A cross marks an empty cell.")
+  expect read_cells(sheet_svg, "board").map(cell => cell.labels)
+    == read_cells(plain_sheet, "board").map(cell => cell.labels)
+  expect read_total(sheet_svg) == read_total(plain_sheet)
+  expect read_foot(sheet_svg) == read_foot(plain_sheet) and not sheet_svg.contains("--")
+
+  foot = read_foot(plain_key)
+  expect key_svg == plain_key.replace(foot, "{foot} --head-start {asked}")
+  (_, some(again)) =
+    read_foot(key_svg).cut_text(": truffles ") else panic("the key has the command")
+  expect saved_pages(again, stderr) == (sheet_svg, key_svg)
+  sheet_svg
+}
+
+test "a head start fills in the key's first steps, and leaves the puzzle as it was" with scenarios {
+  set_time_limit(120s)
+  (options, steps, truffles, crosses) = each(
+    ("--seed 6 --size small", 1, 1, 3),
+    ("--seed 2 --tiling quilt --grade tricky", 3, 5, 3),
+    ("--seed 2 --tiling rosette --size large --grade fiendish", 10, 9, 20),
+    ("--seed 2 --tiling meadow --size large --ending counts", 5, 4, 8),
+  )
+
+  with_tool(() => {
+    cells = read_cells(expect_head_start(options, steps, steps), "board")
+    expect cells.count(cell => cell.has_truffle) == truffles
+    expect cells.count(cell => cell.has_cross) == crosses
+  })
+}
+
+test "a head start that would do all the hard work stops short, and says so" with scenarios {
+  (options, asked, given, loss) = each(
+    ("--seed 78 --ending counts", 7, 6, "need a comparison"),
+    ("--seed 88 --ending counts --grade gentle", 10, 6, "be gentle"),
+    ("--seed 68 --ending counts --grade tricky", 3, 2, "be tricky"),
+    ("--seed 89 --grade fiendish", 10, 3, "be fiendish"),
+  )
+
+  warning =
+    "truffles: --head-start stopped after step {given}, or the puzzle would no longer {loss}\n"
+  with_tool(() => {
+    _ = expect_head_start("{options} --tiling rosette --size small", asked, given, warning)
+  })
+}
+
+test "the longest command fits at the foot of the key" with scenarios {
+  set_time_limit(120s)
+  options = "--seed 4294967295 --tiling meadow --size medium --ending counts --grade fiendish"
+  with_tool(() => { _ = expect_head_start(options, 10, 10) })
+}
+
+test "any other head start is refused, with the option's name and its range" with scenarios {
+  value = each(" 0", " 11", " two", " -1", " 1.5", "=", " 99999999999999999999")
+  with_tool(() => {
+    expect run_command("--seed 7 --head-start{value}") == CommandResult {
+      exit_code: 2,
+      stderr: "truffles: --head-start has to be a whole number from 1 to 10 (see --help)\n",
+    }
+  })
 }
