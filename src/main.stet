@@ -7,6 +7,7 @@ import ./head_start
 import ./key_page
 import ./maker { Ending, Recipe }
 import ./puzzles { Mark }
+import ./rules { shows_first_steps }
 import ./sheet
 import ./tilings { Scale, Tiling }
 
@@ -19,6 +20,15 @@ claim before sheet.draw(board, clues, grade, _, _) {
 
 claim before key_page.draw(puzzle, _, _) {
   any maker.make(_) returned made { identical(puzzle, made) }
+}
+
+// The sheet's marks are whole steps from the start of that puzzle's key.
+claim before sheet.draw(_, _, _, _, marks) {
+  any maker.make(_) returned made {
+    any head_start.steps_to_give(puzzle, _) returned given {
+      identical(puzzle, made) and shows_first_steps(made.key, marks, given)
+    }
+  }
 }
 
 // It's the same puzzle on both, since only one is made.

@@ -2,7 +2,7 @@
 //
 // A *layout* says of each cell whether it holds a truffle.
 import ./board { Board }
-import ./puzzles { Clues, Key, Reason, Triple }
+import ./puzzles { Clues, Key, Mark, Reason, Triple }
 
 pub spec fn has_truffle(layout: [Bool], cell: Int) -> Bool {
   0 <= cell < layout.size and layout[cell]
@@ -268,5 +268,13 @@ pub spec fn last_cells_touch_counts(board: Board, clues: Clues, key: Key) -> Boo
         board.are_neighbors(cell, near) and shows_count(clues, near)
       }
     }
+  }
+}
+
+// The marks are in just the cells of the key's first steps, and each agrees with the key.
+pub spec fn shows_first_steps(key: Key, marks: Map<Int, Mark>, step_count: Int) -> Bool {
+  every cell: Int {
+    marks.has(cell) == (0 <= cell < key.steps.size and 1 <= key.steps[cell] <= step_count)
+      and if marks.get(cell) is some(mark) { (mark is :truffle) == has_truffle(key.truffles, cell) }
   }
 }
