@@ -6,45 +6,95 @@ import ./board { Board }
 import ./counting { is_true_if_borne_out }
 import ./grade_rules {
   has_grade, hardest_kind, is_easier, is_easier_work, is_hard_step, nothing_easier_helps,
-  open_count, easier_kinds_get_stuck, would_help,
+  open_count, easier_kinds_get_stuck, single_counts_get_stuck, would_help,
 }
 import ./grades { Grade, Kind }
-import ./puzzles { Clues, Key }
-import ./rules { agrees_before, is_answer, is_open, numbers_every_cell }
+import ./grading { reason_is_no_help }
+import ./puzzles { Clues, Key, Mark, Reason }
+import ./rules { agrees_before, is_answer, is_open, numbers_every_cell, shows_first_steps }
 
 pub proof fn grade_is_true(board: Board, clues: Clues, key: Key, grade: Grade) {
   require numbers_every_cell(board, clues, key), is_answer(board, clues, key.truffles)
   require has_grade(board, clues, key, grade)
-  claim easier_kinds_get_stuck(board, clues, grade)
+  claim easier_kinds_get_stuck(board, clues, Map(), grade)
 
-  prove every work: Key {
-    if is_easier_work(board, clues, work, hardest_kind(grade)) {
-      open_count(work, work.reasons.size + 1) > 6
-    }
-  } by {
-    stuck_at_hard_step(board, clues, key, grade, work, key.reasons.size)
-  }
+  step = last_hard_step(board, key, grade, key.reasons.size)
+  stuck_at_hard_step(board, clues, key, grade, Map(), 0, step)
 }
 
-// Goes back through the key to one of its hard steps.
-proof fn stuck_at_hard_step(
+spec fn last_hard_step(board: Board, key: Key, grade: Grade, last: Int) -> Int {
+  claim if grade_rules.hard_steps(board, key, grade, last) > 0 {
+    is_hard_step(board, key, result, grade)
+  }
+
+  if last <= 0 or is_hard_step(board, key, last, grade) { return last }
+  last_hard_step(board, key, grade, last - 1)
+}
+
+// One hard step is enough, if it comes after the `given` steps of a head start.
+pub proof fn stuck_at_hard_step(
   board: Board,
   clues: Clues,
   key: Key,
   grade: Grade,
-  work: Key,
-  last: Int,
+  marks: Map<Int, Mark>,
+  given: Int,
+  step: Int,
 ) {
   require numbers_every_cell(board, clues, key), is_answer(board, clues, key.truffles)
-  require has_grade(board, clues, key, grade), grade_rules.hard_steps(board, key, grade, last) > 0
-  require is_easier_work(board, clues, work, hardest_kind(grade))
-  claim open_count(work, work.reasons.size + 1) > 6
+  require has_grade(board, clues, key, grade), is_hard_step(board, key, step, grade)
+  require shows_first_steps(key, marks, given), given < step
+  claim easier_kinds_get_stuck(board, clues, marks, grade)
 
-  if is_hard_step(board, key, last, grade) {
-    work_stays_behind(board, clues, key, last, hardest_kind(grade), work, work.reasons.size + 1)
-    more_stay_open(key, last, work, work.reasons.size + 1, key.steps.size)
-  } else {
-    stuck_at_hard_step(board, clues, key, grade, work, last - 1)
+  prove every work: Key {
+    if is_easier_work(board, clues, marks, work, hardest_kind(grade)) {
+      open_count(work, work.reasons.size + 1) > 6
+    }
+  } by {
+    work_stays_behind(
+      board,
+      clues,
+      key,
+      marks,
+      given,
+      step,
+      hardest_kind(grade),
+      work,
+      work.reasons.size + 1,
+    )
+    more_stay_open(key, step, work, work.reasons.size + 1, key.steps.size)
+  }
+}
+
+// The same for any comparison, and a reader who takes one count at a time.
+pub proof fn stuck_at_comparison(
+  board: Board,
+  clues: Clues,
+  key: Key,
+  marks: Map<Int, Mark>,
+  given: Int,
+  step: Int,
+) {
+  require numbers_every_cell(board, clues, key), is_answer(board, clues, key.truffles)
+  require 1 <= step <= key.reasons.size, key.reasons[step - 1] is :comparison(_, _)
+  require key.steps.has(step), rules.no_count_helps(board, clues, key, step)
+  require shows_first_steps(key, marks, given), given < step
+  claim single_counts_get_stuck(board, clues, marks, key)
+
+  prove every reason: Reason {
+    if is_easier(board, key, step, reason, :nested) {
+      not would_help(board, clues, key, step, reason)
+    }
+  } by {
+    reason_is_no_help(board, clues, key, step, :nested, reason)
+  }
+
+  prove every work: Key {
+    if is_easier_work(board, clues, marks, work, :nested) {
+      is_behind(key, step, work, work.reasons.size + 1)
+    }
+  } by {
+    work_stays_behind(board, clues, key, marks, given, step, :nested, work, work.reasons.size + 1)
   }
 }
 
@@ -59,6 +109,8 @@ proof fn work_stays_behind(
   board: Board,
   clues: Clues,
   key: Key,
+  marks: Map<Int, Mark>,
+  given: Int,
   step: Int,
   kind: Kind,
   work: Key,
@@ -66,11 +118,12 @@ proof fn work_stays_behind(
 ) {
   require numbers_every_cell(board, clues, key), is_answer(board, clues, key.truffles)
   require step >= 1, nothing_easier_helps(board, clues, key, step, kind)
-  require is_easier_work(board, clues, work, kind), 1 <= turn <= work.reasons.size + 1
+  require shows_first_steps(key, marks, given), given < step
+  require is_easier_work(board, clues, marks, work, kind), 1 <= turn <= work.reasons.size + 1
   claim agrees_before(work, key.truffles, turn), is_behind(key, step, work, turn)
 
   if turn > 1 {
-    work_stays_behind(board, clues, key, step, kind, work, turn - 1)
+    work_stays_behind(board, clues, key, marks, given, step, kind, work, turn - 1)
 
     // The reader's reason is borne out, so it's true at the key's step too, where it can't help.
     reason = work.reasons[turn - 2]

@@ -48,7 +48,7 @@ pub type Puzzle {
   // It uses the hardest at least three times with more than six cells open.
   claim if @grade is some(grade) { has_grade(@board, @clues, @key, grade) }
   // A reader who knows only the easier kinds always has more than six cells open, whatever they do.
-  claim if @grade is some(grade) { easier_kinds_get_stuck(@board, @clues, grade) }
+  claim if @grade is some(grade) { easier_kinds_get_stuck(@board, @clues, Map(), grade) }
 
 spec fn has_one_answer(board: Board, clues: Clues, key: Key) -> Bool {
   every layout: List<Bool> {

@@ -1,7 +1,7 @@
 // What a grade means, as a reader understands it. Only claims use these.
 import ./board { Board }
 import ./grades { Grade, Kind }
-import ./puzzles { Clues, Key, Reason }
+import ./puzzles { Clues, Key, Mark, Reason }
 import ./rules { does_as_told, has_true_reason, is_open, is_true, shows_count, told_by }
 
 // Every open neighbor of one count also touches the other.
@@ -103,13 +103,21 @@ pub spec fn has_grade(board: Board, clues: Clues, key: Key, grade: Grade) -> Boo
 
 // A reader's own work on a sheet, in any order, with just the kinds of step that are easier than
 // this one. It's set down as a key is, and a cell that's still open has a number after the last
-// step's.
-pub spec fn is_easier_work(board: Board, clues: Clues, work: Key, kind: Kind) -> Bool {
+// step's. The marks of a head start are there before the first step.
+pub spec fn is_easier_work(
+  board: Board,
+  clues: Clues,
+  marks: Map<Int, Mark>,
+  work: Key,
+  kind: Kind,
+) -> Bool {
   work.steps.size == board.cells.size
     and work.truffles.size == board.cells.size
     and every cell in 0..work.steps.size {
       if shows_count(clues, cell) {
         work.steps[cell] == 0 and not work.truffles[cell]
+      } else if marks.get(cell) is some(mark) {
+        work.steps[cell] == 0 and work.truffles[cell] == (mark is :truffle)
       } else {
         work.steps[cell] >= 1
       }
@@ -121,10 +129,32 @@ pub spec fn is_easier_work(board: Board, clues: Clues, work: Key, kind: Kind) ->
     }
 }
 
-pub spec fn easier_kinds_get_stuck(board: Board, clues: Clues, grade: Grade) -> Bool {
+pub spec fn easier_kinds_get_stuck(
+  board: Board,
+  clues: Clues,
+  marks: Map<Int, Mark>,
+  grade: Grade,
+) -> Bool {
   every work: Key {
-    if is_easier_work(board, clues, work, hardest_kind(grade)) {
+    if is_easier_work(board, clues, marks, work, hardest_kind(grade)) {
       open_count(work, work.reasons.size + 1) > 6
+    }
+  }
+}
+
+// A reader who takes one count at a time never gets some cell that the key decides by a comparison.
+pub spec fn single_counts_get_stuck(
+  board: Board,
+  clues: Clues,
+  marks: Map<Int, Mark>,
+  key: Key,
+) -> Bool {
+  every work: Key {
+    if is_easier_work(board, clues, marks, work, :nested) {
+      any cell in 0..key.steps.size {
+        is_open(work, work.reasons.size + 1, cell)
+          and key.reasons.get(key.steps[cell] - 1) is some(:comparison(_, _))
+      }
     }
   }
 }

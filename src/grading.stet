@@ -43,7 +43,7 @@ fn easier_kind_helps(board: Board, clues: Clues, key: Key, step: Int, kind: Kind
   false
 }
 
-proof fn reason_is_no_help(
+pub proof fn reason_is_no_help(
   board: Board,
   clues: Clues,
   key: Key,

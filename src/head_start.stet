@@ -1,6 +1,7 @@
 // Does a puzzle's opening for the reader.
+import ./any_order { stuck_at_comparison, stuck_at_hard_step }
 import ./audit { Puzzle }
-import ./grade_rules { is_hard_step }
+import ./grade_rules { easier_kinds_get_stuck, is_hard_step, single_counts_get_stuck }
 import ./grades { is_hard }
 import ./puzzles { Key, Mark }
 import ./rules { shows_first_steps }
@@ -14,8 +15,24 @@ pub fn steps_to_give(puzzle: Puzzle, asked: Size) -> Int {
   claim result == 0 or leaves_skilled_step(puzzle, result)
   claim result == asked or not leaves_skilled_step(puzzle, result + 1)
 
+  // Whatever it fills in, the puzzle is never easier than it's said to be.
+  claim every filled: Map<Int, Mark> {
+    if result > 0 and shows_first_steps(puzzle.key, filled, result) {
+      still_needs_skill(puzzle, filled)
+    }
+  }
+
   for step in reverse 1..puzzle.key.reasons.size + 1 {
-    if calls_for_skill(puzzle, step) { return min(asked, step - 1) }
+    if calls_for_skill(puzzle, step) {
+      given = min(asked, step - 1)
+      prove every filled: Map<Int, Mark> {
+        if shows_first_steps(puzzle.key, filled, given) { still_needs_skill(puzzle, filled) }
+      } by {
+        step_is_needed(puzzle, filled, given, step)
+      }
+
+      return given
+    }
   }
 
   0
@@ -30,11 +47,32 @@ fn calls_for_skill(puzzle: Puzzle, step: Int) -> Bool {
 }
 
 spec fn leaves_skilled_step(puzzle: Puzzle, given: Int) -> Bool {
-  any step in 1..puzzle.key.reasons.size + 1 {
-    step > given and match puzzle.grade {
-      some(grade) => is_hard_step(puzzle.board, puzzle.key, step, grade)
-      none => puzzle.key.reasons[step - 1] is :comparison(_, _)
-    }
+  any step in 1..puzzle.key.reasons.size + 1 { step > given and is_skilled_step(puzzle, step) }
+}
+
+spec fn is_skilled_step(puzzle: Puzzle, step: Int) -> Bool {
+  1 <= step <= puzzle.key.reasons.size and match puzzle.grade {
+    some(grade) => is_hard_step(puzzle.board, puzzle.key, step, grade)
+    none => puzzle.key.reasons[step - 1] is :comparison(_, _)
+  }
+}
+
+// A reader who starts from these marks can't get around the skill, in whatever order they work.
+pub spec fn still_needs_skill(puzzle: Puzzle, filled: Map<Int, Mark>) -> Bool {
+  match puzzle.grade {
+    some(grade) => easier_kinds_get_stuck(puzzle.board, puzzle.clues, filled, grade)
+    none => single_counts_get_stuck(puzzle.board, puzzle.clues, filled, puzzle.key)
+  }
+}
+
+proof fn step_is_needed(puzzle: Puzzle, filled: Map<Int, Mark>, given: Int, step: Int) {
+  require shows_first_steps(puzzle.key, filled, given), given < step, is_skilled_step(puzzle, step)
+  claim still_needs_skill(puzzle, filled)
+
+  match puzzle.grade {
+    some(grade) =>
+      stuck_at_hard_step(puzzle.board, puzzle.clues, puzzle.key, grade, filled, given, step)
+    none => stuck_at_comparison(puzzle.board, puzzle.clues, puzzle.key, filled, given, step)
   }
 }
 

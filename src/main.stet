@@ -31,6 +31,13 @@ claim before sheet.draw(_, _, _, _, marks) {
   }
 }
 
+// They never make the grade untrue, or spare the reader every comparison.
+claim before sheet.draw(_, _, _, _, marks) {
+  any maker.make(_) returned made {
+    marks.is_empty() or head_start.still_needs_skill(made, marks)
+  }
+}
+
 // It's the same puzzle on both, since only one is made.
 claim before maker.make(_) { not maker.make called }
 
