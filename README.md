@@ -16,6 +16,7 @@ at least a third of its steps are comparisons. By default, its last few cells ne
     out/truffles --seed 7 --tiling rosette --size small --out sheet.svg --key key.svg
     out/truffles --tiling meadow --size large --ending counts --out sheet.svg --key key.svg
     out/truffles --grade fiendish --out sheet.svg --key key.svg
+    out/truffles --grade gentle --head-start 3 --out sheet.svg --key key.svg
 
 | Option | |
 |-|-|
@@ -26,6 +27,7 @@ at least a third of its steps are comparisons. By default, its last few cells ne
 | `--size` | `small` (about 65 cells), `medium` (about 115, the default) or `large` (150 to 210, which can take a few seconds). |
 | `--ending` | `total` (the default), or `counts` for a puzzle that doesn't need the total and doesn't print it. |
 | `--grade` | `gentle`, `tricky` or `fiendish`, as below. Without it, a puzzle has no grade, and may need any comparison of two counts. |
+| `--head-start N` | From 1 to 10. Fills in the key's first N steps on the sheet, as below. |
 
 If both pages would go to one file, the command keeps the sheet and reports the mistake. But it can't
 see where a pipe leads, so `truffles -k a.svg | tee a.svg` can't be detected, and loses the sheet.
@@ -43,6 +45,20 @@ There are four kinds of step. Easiest first:
 
 Both pages show the grade above the title. The key names each comparison's kind after its sentence,
 and has a tally of the kinds. A seed lays the same board at every grade, with different truffles and counts.
+
+## A head start
+
+With `--head-start N`, the sheet shows the cells that the key's first N steps decide: a truffle, or a
+cross in an empty cell. The puzzle is the same, so the counts and any total include the truffles shown.
+The key is the same too, and its command ends with the option.
+
+A head start never does all of the hard work. If N steps would make the grade untrue, or leave a puzzle
+with no grade needing no comparison, it stops at the last step that doesn't. Both pages are still made,
+the exit code is 0, and standard error says so:
+
+    truffles: --head-start stopped after step 3, or the puzzle would no longer be fiendish
+
+That's most likely on a small board that's tricky or fiendish. Another seed or a larger size may take all N.
 
 ## What's proved, and what's tested
 
@@ -70,6 +86,15 @@ and nothing is printed if that fails. It's **proved** that in any puzzle that pa
 It's also proved that the key's arithmetic is right: what a count needs, and what the total leaves, is
 the printed number less the truffles found so far. Putting those numbers in sentences is only tested.
 
+Of a head start, it's proved that:
+
+- The marks that the sheet is drawn from agree with the key, and fill just its first steps, each one whole.
+- A reader who starts from them, and takes only steps of the easier kinds, still always has more than six
+  cells open. With no grade, one who takes a count at a time never gets some cell that the key decides
+  by a comparison.
+- It has as many steps as it's asked for, unless one more would leave the key no step of the hardest kind
+  that begins with more than six cells open, or with no grade, no comparison.
+
 The search **checks on every run** that a puzzle opens with a comparison of two counts, that at least a
 third of its steps are comparisons or triples, that no count is 0, that it ends as `--ending` asked, that
 each of the total's cells touches a count, and that a graded key has no more steps than its page is laid
@@ -87,12 +112,16 @@ SVG. These are **only tested**:
   and on generated pairs, against what the two counts really decide. The rule for a triple is tried
   on generated triples.
 - That the pages print the audited grade, and the right kinds and tally. The reader works those out for itself.
+- That the sheet shows a head start's marks, each inside its cell, with the line that explains them, and that
+  the command says when it stops short. The reader works out for itself how many steps there should be.
+- That a head start changes no count and nothing on the key but its command, which makes both pages again.
 - That the pictures of neighbors are right.
 - That no print is under 6.5 points on A4, each label stays inside its cell, and no text overlaps. The
   key's layout is tried with every number of steps that a board or a grade allows. Text widths are estimated, and
   not measured in a real font.
 - That the sheet has no command, and that a recipe makes the same puzzle from one version to the next.
-  Three pairs of pages with no grade are held to the bytes that they had before there were grades.
+  Three pairs of pages with no grade are held to the bytes that they had before there were grades, and
+  three graded pairs to those that they had before there were head starts.
 - That a key with no grade has no triple, and that a grade doesn't change a seed's board.
 - That the options are obeyed, and that the key never goes to the sheet's file, except through a pipe.
 - That the search finds a puzzle at all, and that the audit accepts it. A graded one has ten seconds.
