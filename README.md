@@ -62,6 +62,8 @@ That's most likely on a small board that's tricky or fiendish. Another seed or a
 
 ## What's proved, and what's tested
 
+A cell is *open* until it's decided, and a count *needs* the truffles that it still lacks.
+
 The search for a puzzle isn't proved. Its result goes through an audit (src/audit.stet) on every run,
 and nothing is printed if that fails. It's **proved** that in any puzzle that passes the audit:
 
@@ -74,26 +76,31 @@ and nothing is printed if that fails. It's **proved** that in any puzzle that pa
   them all fills them. A comparison fills the open cells that only one count touches, and
   empties those that only the other touches, when the first needs just that many more truffles. A triple
   does the same with two counts on one side, which share no open cell, though each shares one with the third.
-- Two counts are compared only if they share an open cell, and no count would decide any cell by itself.
+- Two counts are compared only if they share an open cell, and only when no single count would decide a cell.
 - The total is given just when the last step uses it. That step has six cells at most, and the counts
   alone would leave each of them in doubt.
 - If it has a grade, its key finishes with just that grade's kinds of step, and the total if it's given.
   Each step but the total's is of the easiest kind that would decide a cell anywhere on the board. At least
   three are of the grade's hardest kind, and begin with more than six cells open.
-- A reader who takes only steps of the easier kinds always has more than six cells open, in whatever
-  order they work (src/any_order.stet).
+- If it has a grade, a reader who takes only steps of the easier kinds gets stuck with more than six cells
+  open, in whatever order they work (src/any_order.stet).
 
-It's also proved that the key's arithmetic is right: what a count needs, and what the total leaves, is
-the printed number less the truffles found so far. Putting those numbers in sentences is only tested.
+It's also proved that the key works out correctly what each count needs, and what the total leaves.
+Turning those numbers into a sentence, such as "A needs 2 more than B", is only tested.
 
 Of a head start, it's proved that:
 
 - The marks that the sheet is drawn from agree with the key, and fill just its first steps, each one whole.
-- A reader who starts from them, and takes only steps of the easier kinds, still always has more than six
-  cells open. With no grade, one who takes a count at a time never gets some cell that the key decides
-  by a comparison.
-- It has as many steps as it's asked for, unless one more would leave the key no step of the hardest kind
-  that begins with more than six cells open, or with no grade, no comparison.
+- With a grade, a reader who takes only steps of the easier kinds still gets stuck with more than six
+  cells open.
+- With no grade, a reader who takes one count at a time can't finish, though they may get down to the last
+  few cells.
+- It stops short only to leave the reader a hard step. With a grade, that's a step of the hardest kind that
+  begins with more than six cells open. With no grade, it's any comparison.
+
+**The proofs that a reader gets stuck leave out the total.** After a long head start on a small board, a
+reader who uses the total can sometimes finish without the grade's hardest kind of step, or with no grade,
+without a comparison. REVIEWS.md has examples.
 
 The search **checks on every run** that a puzzle opens with a comparison of two counts, that at least a
 third of its steps are comparisons or triples, that no count is 0, that it ends as `--ending` asked, that
@@ -106,14 +113,15 @@ SVG. These are **only tested**:
 
 - That a common corner is the same as touching on the page, and that boards have all three shapes
   and no gaps.
-- That the pages show the audited puzzle, with the right letters and sentences. For that, a reader
+- That the pages show the audited puzzle, with the right letters and sentences. For that, a test reader
   (src/reader.tests) is given just the two pages, and solves the sheet by taking the key at its word.
-- That the key's guide is true. The same reader tries its rule on every pair of counts at every step,
+- That the key's guide is true. The test reader tries its rule on every pair of counts at every step,
   and on generated pairs, against what the two counts really decide. The rule for a triple is tried
   on generated triples.
-- That the pages print the audited grade, and the right kinds and tally. The reader works those out for itself.
+- That the pages print the audited grade, and the right kinds and tally. The test reader works those out
+  for itself.
 - That the sheet shows a head start's marks, each inside its cell, with the line that explains them, and that
-  the command says when it stops short. The reader works out for itself how many steps there should be.
+  the command says when it stops short. The test reader works out how many steps there should be for the N given.
 - That a head start changes no count and nothing on the key but its command, which makes both pages again.
 - That the pictures of neighbors are right.
 - That no print is under 6.5 points on A4, each label stays inside its cell, and no text overlaps. The
