@@ -1,5 +1,45 @@
 # Reviews
 
+## 2027-01-09, a second look, at 0274521
+
+No new bug. The head start's bug in the review below is still there, since no code has changed.
+
+### For the owner to decide
+
+These are in addition to the three questions below.
+
+1. **May a seed's tricky puzzle be the very one that it makes with no grade?** These two sheets differ
+   only by the word "Tricky", so an editor who ran both would print one puzzle twice:
+
+       truffles --seed 294 --tiling rosette --size small
+       truffles --seed 294 --tiling rosette --size small --grade tricky
+
+   That happened in 19 of 10,874 pairs of small rosettes (seeds 0 to 5436, with each ending). In 13 more,
+   the puzzle with no grade had the truffles of the gentle or tricky one, with other counts. README.md
+   says that a seed has "different truffles and counts" at every grade. No two of the three grades ever
+   shared an answer, and the grade is true, so I don't call it a bug. Using each seed once avoids it.
+2. **Should the pages fit US Letter paper?** Chromium prints a sheet on one page of A4, but splits a sheet
+   or a key over two pages of Letter. README.md promises only A4.
+
+### What I tried
+
+The last review ran mostly small boards, and measured lines of text. So I tried these:
+
+- 5,442 medium and large puzzles, over every tiling, ending, grade and head start, with seeds from the
+  whole range. The slowest took 4.2 seconds, with four running at once, and the search never gave up.
+- A new checker read back both pages of those, and of 12,000 small ones, and took neighbors from the
+  drawn outlines. Every count, total, sentence and mark was right, and no print was under 6.5 points.
+  The longest keys had 72 steps if gentle, 68 if tricky, 63 if fiendish and 67 with no grade.
+- The labels in those medium and large boards' triangles and squares, by their ink in Chromium, with
+  Liberation Sans for Helvetica. In 18,517 placings, none touches its cell's outline.
+- The pictures of neighbors for 360,000 quilts and meadows, from a caller of my own. Each sheet's have
+  an uncounted truffle, captions that match the shaded cells, and counts that are large enough.
+- One seed at every grade and ending, to compare the answers, which found the first question above.
+- Saving to a named pipe, to `>(cmd)`, to a folder, through a linked folder and through a loop of links.
+  A save that a limit on file size cut short left the old sheet whole, and a private key file stayed
+  private. Closed standard streams, another locale and a single core changed no page. 200 runs at once
+  drew 200 different seeds.
+
 ## 2027-01-09, at 66c648f
 
 One small bug, in the head start. No wrong count, answer, sentence or mark, no panic and no slow run.
