@@ -322,6 +322,35 @@ test "a head start that would do all the hard work stops short, and says so" wit
   })
 }
 
+// The same for a small board, with the marks counted too. `loss` is what the warning says the
+// puzzle would no longer do, and there's a warning just if fewer steps are given than were asked
+// for.
+fn expect_small_start(options: Str, asked: Int, given: Int, loss: Str, marks: (Int, Int)) {
+  warning =
+    "truffles: --head-start stopped after step {given}, or the puzzle would no longer {loss}\n"
+  with_tool(() => {
+    sheet_svg = expect_head_start(
+      "{options} --size small",
+      asked,
+      given,
+      if given < asked { warning } else { "" },
+    )
+    cells = read_cells(sheet_svg, "board")
+    expect (cells.count(cell => cell.has_truffle), cells.count(cell => cell.has_cross)) == marks
+  })
+}
+
+test "with no grade, a head start leaves a comparison that the total can't replace" with scenarios {
+  (options, asked, given, marks) = each(
+    ("--seed 31", 10, 7, (11, 20)),
+    ("--seed 50", 10, 7, (14, 21)),
+    ("--seed 31", 7, 7, (11, 20)),
+    ("--seed 7 --ending counts", 10, 10, (10, 18)),
+  )
+
+  expect_small_start("{options} --tiling rosette", asked, given, "need a comparison", marks)
+}
+
 test "the longest command fits at the foot of the key" with scenarios {
   set_time_limit(120s)
   options = "--seed 4294967295 --tiling meadow --size medium --ending counts --grade fiendish"
