@@ -351,6 +351,16 @@ test "with no grade, a head start leaves a comparison that the total can't repla
   expect_small_start("{options} --tiling rosette", asked, given, "need a comparison", marks)
 }
 
+test "a head start leaves a hard step that the total can't replace" with scenarios {
+  (options, grade, given, marks) = each(
+    ("--seed 30 --tiling rosette", "tricky", 4, (7, 7)),
+    ("--seed 95 --tiling meadow", "fiendish", 8, (8, 12)),
+    ("--seed 578 --tiling meadow", "tricky", 2, (2, 4)),
+  )
+
+  expect_small_start("{options} --grade {grade}", 10, given, "be {grade}", marks)
+}
+
 test "the longest command fits at the foot of the key" with scenarios {
   set_time_limit(120s)
   options = "--seed 4294967295 --tiling meadow --size medium --ending counts --grade fiendish"
