@@ -258,6 +258,21 @@ test "without a head start, graded pages are as they always were, byte for byte"
   expect_checksum(options, checksum)
 }
 
+// These were taken before a head start allowed for the total.
+test "without a total, a head start's pages are as they always were, byte for byte" with scenarios {
+  (options, checksum) = each(
+    ("--seed 7", 39_067_158),
+    ("--seed 78", 749_279_216),
+    ("--seed 68 --grade tricky", 701_331_787),
+    ("--seed 88 --grade gentle", 364_804_250),
+  )
+
+  expect_checksum(
+    "{options} --tiling rosette --size small --ending counts --head-start 10",
+    checksum,
+  )
+}
+
 // Returns the sheet and the key.
 fn saved_pages(options: Str, stderr: Str = "") -> (Text, Text) {
   expect run_command("{options} -o sheet.svg -k key.svg") == CommandResult { stderr }
