@@ -15,12 +15,14 @@ test "a head start has each cell of its steps, and no other" {
   expect marks(key, 2) == Map.of_pairs(first[..] + [(5, Mark.cross), (6, Mark.cross)])
 }
 
-fn expect_good_head_starts(recipe: Recipe) {
+// This is longer than any key, so it has to stop short on every puzzle.
+const too_long = 1_000
+
+fn expect_good_head_starts(recipe: Recipe, lengths: [Size]) {
   puzzle = maker.make(recipe)
   key_svg = key_page.draw(puzzle, 0, "")
 
-  // The last is longer than any key, so it has to stop short on every puzzle.
-  for asked in [1, 2, 5, 10, 1_000] {
+  for asked in lengths {
     given = steps_to_give(puzzle, asked)
     sheet_svg = sheet.draw(puzzle.board, puzzle.clues, puzzle.grade, 0, marks(puzzle.key, given))
     expect follow_head_start(sheet_svg, key_svg, asked) == given
@@ -31,13 +33,24 @@ fn expect_good_head_starts(recipe: Recipe) {
 
 test "a reader finds the key's opening on the sheet, and still needs the puzzle's skill" {
   set_time_limit(120s)
-  expect_good_head_starts(Recipe {
+  recipe = Recipe {
     tiling: each(Tiling.all),
     scale: :small,
     ending: each(Ending.all),
     seed: each(0, 1, 2),
     grade: each(none, Grade.gentle, Grade.tricky, Grade.fiendish),
-  })
+  }
+
+  expect_good_head_starts(recipe, [1, 2, 5, 10, too_long])
+}
+
+test "on any sheet with a total, a head start stops just before the total could do the hard work" (
+  tiling: Tiling,
+  seed: u32,
+  grade: Grade?,
+) {
+  set_time_limit(120s)
+  expect_good_head_starts(Recipe { tiling, scale: :small, ending: :total, seed, grade }, [too_long])
 }
 
 test "a head start stops before the last comparison, or the grade's last hard step" {

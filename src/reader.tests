@@ -174,16 +174,20 @@ pub fn follow_head_start(sheet_svg: Str, key_svg: Str, asked: Int) -> Int {
   given
 }
 
-// Whether a reader can't get by without a grade's hardest kind of step. With no grade, it's whether
-// single counts leave more than the total's step.
+// Whether a reader can't get by without a grade's hardest kind of step, or with no grade, without a
+// comparison. Any total is one more count to them, which touches every cell.
 fn needs_skill(start: Reader, skills: [Skill]) -> Bool {
   easier = if skills.is_empty() { [Skill.single] } else { copy skills[..skills.size - 1] }
   var reader = copy start
+  if reader.truffles_left is some(needs) {
+    reader.counts["total"] = Count { needs, open: reader.open }
+  }
+
   while easier.flat_map(skill => reader.findings(skill)).first() is some(found) {
     reader.pencil_in(found)
   }
 
-  if not skills.is_empty() { return reader.open.size > 6 }
+  if not skills.is_empty() or reader.truffles_left is not none { return reader.open.size > 6 }
   not reader.findings(:nested).is_empty() or not reader.findings(:crossing).is_empty()
 }
 
