@@ -5,15 +5,28 @@ import ./grade_rules { easier_kinds_get_stuck, is_hard_step, single_counts_get_s
 import ./grades { is_hard }
 import ./puzzles { Key, Mark }
 import ./rules { shows_first_steps }
+import ./total_rules { stuck_despite_total }
 
 // How many of the key's steps to fill in. It's as many as were asked for, unless the reader would
 // then have no step left that calls for the puzzle's skill.
 pub fn steps_to_give(puzzle: Puzzle, asked: Size) -> Int {
   claim 0 <= result <= asked
 
-  // It leaves the reader such a step, and stops short only where one more step would leave none.
-  claim result == 0 or leaves_skilled_step(puzzle, result)
-  claim result == asked or not leaves_skilled_step(puzzle, result + 1)
+  // With no total, it leaves the reader such a step, and stops short only where one more step would
+  // leave none.
+  claim if puzzle.clues.total is none {
+    (result == 0 or leaves_skilled_step(puzzle, result))
+      and (result == asked or not leaves_skilled_step(puzzle, result + 1))
+  }
+
+  // With a total, any longer start would let a reader get around the skill.
+  claim if puzzle.clues.total is not none {
+    every longer in result + 1..asked + 1 {
+      any filled: Map<Int, Mark> {
+        shows_first_steps(puzzle.key, filled, longer) and not still_needs_skill(puzzle, filled)
+      }
+    }
+  }
 
   // Whatever it fills in, the puzzle is never easier than it's said to be.
   claim every filled: Map<Int, Mark> {
@@ -59,6 +72,10 @@ spec fn is_skilled_step(puzzle: Puzzle, step: Int) -> Bool {
 
 // A reader who starts from these marks can't get around the skill, in whatever order they work.
 pub spec fn still_needs_skill(puzzle: Puzzle, filled: Map<Int, Mark>) -> Bool {
+  if puzzle.clues.total is not none {
+    return stuck_despite_total(puzzle.board, puzzle.clues, puzzle.grade, filled)
+  }
+
   match puzzle.grade {
     some(grade) => easier_kinds_get_stuck(puzzle.board, puzzle.clues, filled, grade)
     none => single_counts_get_stuck(puzzle.board, puzzle.clues, filled, puzzle.key)
