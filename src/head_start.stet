@@ -5,15 +5,16 @@ import ./grade_rules { easier_kinds_get_stuck, is_hard_step, single_counts_get_s
 import ./grades { is_hard }
 import ./puzzles { Key, Mark }
 import ./rules { shows_first_steps }
+import ./shortcuts { has_shortcut }
 import ./total_rules { stuck_despite_total }
 
-// How many of the key's steps to fill in. It's as many as were asked for, unless the reader would
-// then have no step left that calls for the puzzle's skill.
+// How many of the key's steps to fill in. It's as many as were asked for, unless the reader could
+// then do without the puzzle's skill.
 pub fn steps_to_give(puzzle: Puzzle, asked: Size) -> Int {
   claim 0 <= result <= asked
 
-  // With no total, it leaves the reader such a step, and stops short only where one more step would
-  // leave none.
+  // With no total, it leaves a step that calls for that skill, and stops short only where one more
+  // step would leave none.
   claim if puzzle.clues.total is none {
     (result == 0 or leaves_skilled_step(puzzle, result))
       and (result == asked or not leaves_skilled_step(puzzle, result + 1))
@@ -35,6 +36,9 @@ pub fn steps_to_give(puzzle: Puzzle, asked: Size) -> Int {
     }
   }
 
+  if puzzle.clues.total is not none { return steps_without_shortcut(puzzle, asked) }
+
+  // With no total, there's no way around the key's last skilled step.
   for step in reverse 1..puzzle.key.reasons.size + 1 {
     if calls_for_skill(puzzle, step) {
       given = min(asked, step - 1)
@@ -46,6 +50,16 @@ pub fn steps_to_give(puzzle: Puzzle, asked: Size) -> Int {
 
       return given
     }
+  }
+
+  0
+}
+
+// The total can do the work of a step that's still to come, so the key alone doesn't say where to
+// stop.
+fn steps_without_shortcut(puzzle: Puzzle, asked: Size) -> Int {
+  for given in reverse 1..asked + 1 {
+    if not has_shortcut(puzzle, marks(puzzle.key, given)) { return given }
   }
 
   0
@@ -84,6 +98,7 @@ pub spec fn still_needs_skill(puzzle: Puzzle, filled: Map<Int, Mark>) -> Bool {
 
 proof fn step_is_needed(puzzle: Puzzle, filled: Map<Int, Mark>, given: Int, step: Int) {
   require shows_first_steps(puzzle.key, filled, given), given < step, is_skilled_step(puzzle, step)
+  require puzzle.clues.total is none
   claim still_needs_skill(puzzle, filled)
 
   match puzzle.grade {

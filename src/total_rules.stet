@@ -17,6 +17,9 @@ pub data Move { more: Side, fewer: Side }
 // A move, and all the marks that are on the sheet once it's made.
 pub data Turn { move: Move, marks: Map<Int, Mark> }
 
+// Unlike a plain list, this may have any number of turns.
+pub spec data Work { turns: List<Turn> }
+
 pub spec fn is_given(clues: Clues, side: Side) -> Bool {
   match side {
     :count(cell) => shows_count(clues, cell)
@@ -117,14 +120,20 @@ pub spec fn is_fair_turn(
 ) -> Bool {
   knows(grade, kind_of(board, clues, before, turn.move))
     and works(board, clues, before, turn.move)
-    and every cell in 0..clues.counts.size {
-      turn.marks.get(cell)
-        == if is_open(clues, before, cell) {
-          told_by(board, turn.move, cell)
-        } else {
-          before.get(cell)
-        }
-    }
+    and is_pencilled_in(board, clues, before, turn.move, turn.marks)
+}
+
+pub spec fn is_pencilled_in(
+  board: Board,
+  clues: Clues,
+  before: Map<Int, Mark>,
+  move: Move,
+  after: Map<Int, Mark>,
+) -> Bool {
+  every cell: Int {
+    after.get(cell)
+      == if is_open(clues, before, cell) { told_by(board, move, cell) } else { before.get(cell) }
+  }
 }
 
 pub spec fn marks_after(start: Map<Int, Mark>, work: [Turn]) -> Map<Int, Mark> {
@@ -152,9 +161,9 @@ pub spec fn stuck_despite_total(
   grade: Grade?,
   start: Map<Int, Mark>,
 ) -> Bool {
-  every work: List<Turn> {
-    if is_fair_work(board, clues, grade, start, work) {
-      open_count(clues, marks_after(start, work), clues.counts.size) > 6
+  every work: Work {
+    if is_fair_work(board, clues, grade, start, work.turns) {
+      open_count(clues, marks_after(start, work.turns), clues.counts.size) > 6
     }
   }
 }
