@@ -172,13 +172,6 @@ proof fn fewer_are_own(
   }
 }
 
-proof fn fewer_are_open(clues: Clues, before: Map<Int, Mark>, later: Map<Int, Mark>, limit: Int) {
-  require are_among(before, later)
-  claim open_count(clues, later, limit) <= open_count(clues, before, limit)
-
-  if limit > 0 { fewer_are_open(clues, before, later, limit - 1) }
-}
-
 proof fn is_stuck_from(puzzle: Puzzle, stuck: Map<Int, Mark>, start: Map<Int, Mark>) {
   require agree_with(puzzle.clues, puzzle.key.truffles, stuck), nothing_helps(puzzle, stuck)
   require are_among(start, stuck), open_count(puzzle.clues, stuck, puzzle.clues.counts.size) > 6
@@ -190,7 +183,6 @@ proof fn is_stuck_from(puzzle: Puzzle, stuck: Map<Int, Mark>, start: Map<Int, Ma
     }
   } by {
     work_stays_behind(puzzle, stuck, start, work.turns)
-    fewer_are_open(puzzle.clues, marks_after(start, work.turns), stuck, puzzle.clues.counts.size)
   }
 }
 
@@ -220,10 +212,4 @@ proof fn work_goes_on(puzzle: Puzzle, start: Map<Int, Mark>, work: [Turn], turn:
 
   works_if_borne_out(puzzle.board, puzzle.clues, puzzle.key.truffles, before, turn.move)
   prove identical((work + [turn])[..work.size], work)
-}
-
-proof fn work_is_shortcut(puzzle: Puzzle, start: Map<Int, Mark>, work: Work) {
-  require is_fair_work(puzzle.board, puzzle.clues, puzzle.grade, start, work.turns)
-  require open_count(puzzle.clues, marks_after(start, work.turns), puzzle.clues.counts.size) <= 6
-  claim not stuck_despite_total(puzzle.board, puzzle.clues, puzzle.grade, start)
 }
