@@ -1,10 +1,7 @@
 # Notes
 
 ## Open questions about the spec
-- **What should happen when a head start would do all of the hard work?** A small puzzle's hardest steps,
-  or all its comparisons, may be among its first ten. Filling them in would break rule 11 or rule 6, so I
-  stop the head start just before the last of them, and the command says so. It could refuse instead.
-  This may leave the reader just one step of the hardest kind, which is all that rule 11 needs.
+None.
 
 ## Rules that must always hold
 1. Every count is exact, under the meaning of neighbor that the sheet pictures.
@@ -18,13 +15,18 @@
 7. Every board mixes squares, triangles and octagons, and cells that look as if they touch do touch.
 8. The same options and seed give the same board, counts, answer and order of steps as they always have.
    A command without `--grade` makes the same pages as it did before there were grades, and one without
-   `--head-start` makes the same pages as it did before there were head starts.
+   `--head-start` makes the same pages as it did before there were head starts. A sheet with no total keeps
+   the marks that its head start has always had.
 9. Whatever a page tells me about solving is true if I take it at its word, on any puzzle.
 10. No print on either page is under 6.5 points on A4.
 11. The printed grade is true. If I know that grade's kinds of step, I can finish, with the total if it's
     given. If I know only the easier kinds, I get stuck with more than six cells open, in whatever order I work.
 12. Every mark on the sheet's board agrees with the key, and a step is filled in whole or not at all.
 13. The command on the key makes the same two pages again.
+14. A head start never lets the total do the hard work. Say that I treat the total as one more count, which
+    touches every cell, and know only the kinds of step that are easier than the grade's hardest, or only
+    singles if there's no grade. From a head start's marks, I get stuck with more than six cells open, in
+    whatever order I work. The head start stops short only where it must.
 
 ## Other rules
 - A puzzle ends on the total unless `--ending counts` is given.
@@ -87,7 +89,10 @@
   Each mark stays inside its cell, and has no step number. The counts and any total include the truffles shown.
 - Under the rules, and under any fiendish warning, the sheet says "We've made a start for you. A cross marks
   an empty cell."
-- A head start never fills in a graded key's last step of the hardest kind that begins with more than six cells
-  open, or the last comparison of a key with no grade. It stops just before that step. The command then
-  says on standard error how many steps it filled in and why, and the exit code is still 0.
+- On a sheet with a total, a head start fills in as many of its steps as keep rule 14. For that rule, using the
+  total alone is a single step, and comparing it with one count is a nested step.
+- On a sheet with no total, it stops just before a graded key's last step of the hardest kind that begins with
+  more than six cells open, or the last comparison of a key with no grade. One such step left is enough.
+- If it stops short, the command says on standard error how many steps it filled in and why, and the exit code
+  is still 0. If that's "after step 0", the sheet is the one without a head start.
 - The key is the same as without a head start, but that its command ends with the option as it was asked for.

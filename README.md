@@ -46,6 +46,9 @@ There are four kinds of step. Easiest first:
 Both pages show the grade above the title. The key names each comparison's kind after its sentence,
 and has a tally of the kinds. A seed lays the same board at every grade, with different truffles and counts.
 
+**Use each seed once.** A seed's puzzle with no grade may repeat one of its graded puzzles, as
+`--seed 294 --tiling rosette --size small` does with `--grade tricky`.
+
 ## A head start
 
 With `--head-start N`, the sheet shows the cells that the key's first N steps decide: a truffle, or a
@@ -59,6 +62,14 @@ the exit code is 0, and standard error says so:
     truffles: --head-start stopped after step 3, or the puzzle would no longer be fiendish
 
 That's most likely on a small board that's tricky or fiendish. Another seed or a larger size may take all N.
+If it can't fill in even one step, it says "after step 0", and the sheet is the one without a head start.
+
+On a sheet with a total, that allows for a reader who treats the total as one more count, which touches
+every cell. They may use it alone, which is a single step, or compare it with one count, which is a nested
+step. With only the kinds that are easier than the grade's hardest, or only singles if there's no grade,
+they have to get stuck with more than six cells open.
+
+**That's the limit: a reader who weighs the total against several counts at once may still find a short cut.**
 
 ## What's proved, and what's tested
 
@@ -82,8 +93,8 @@ and nothing is printed if that fails. It's **proved** that in any puzzle that pa
 - If it has a grade, its key finishes with just that grade's kinds of step, and the total if it's given.
   Each step but the total's is of the easiest kind that would decide a cell anywhere on the board. At least
   three are of the grade's hardest kind, and begin with more than six cells open.
-- If it has a grade, a reader who takes only steps of the easier kinds gets stuck with more than six cells
-  open, in whatever order they work (src/any_order.stet).
+- If it has a grade, a reader who takes only steps of the easier kinds, and doesn't use the total, gets
+  stuck with more than six cells open, in whatever order they work (src/any_order.stet).
 
 It's also proved that the key works out correctly what each count needs, and what the total leaves.
 Turning those numbers into a sentence, such as "A needs 2 more than B", is only tested.
@@ -91,16 +102,16 @@ Turning those numbers into a sentence, such as "A needs 2 more than B", is only 
 Of a head start, it's proved that:
 
 - The marks that the sheet is drawn from agree with the key, and fill just its first steps, each one whole.
-- With a grade, a reader who takes only steps of the easier kinds still gets stuck with more than six
-  cells open.
-- With no grade, a reader who takes one count at a time can't finish, though they may get down to the last
-  few cells.
-- It stops short only to leave the reader a hard step. With a grade, that's a step of the hardest kind that
-  begins with more than six cells open. With no grade, it's any comparison.
+- On a sheet with a total and any marks, the reader described under "A head start" gets stuck with more than
+  six cells open, in whatever order they work (src/shortcuts.stet). It stops short only if every longer start,
+  up to N, would let that reader get down to six.
+- On a sheet with no total, a reader who takes only steps of the easier kinds still gets stuck with more than
+  six cells open. With no grade, a reader who takes one count at a time can't finish, though they may get down
+  to the last few cells.
+- With no total, it stops short only to leave the reader a hard step. With a grade, that's a step of the hardest
+  kind that begins with more than six cells open. With no grade, it's any comparison.
 
-**The proofs that a reader gets stuck leave out the total.** After a long head start on a small board, a
-reader who uses the total can sometimes finish without the grade's hardest kind of step, or with no grade,
-without a comparison. REVIEWS.md has examples.
+Only a head start allows for a reader who uses the total early. Nothing checks that of a sheet with no marks.
 
 The search **checks on every run** that a puzzle opens with a comparison of two counts, that at least a
 third of its steps are comparisons or triples, that no count is 0, that it ends as `--ending` asked, that
@@ -121,7 +132,8 @@ SVG. These are **only tested**:
 - That the pages print the audited grade, and the right kinds and tally. The test reader works those out
   for itself.
 - That the sheet shows a head start's marks, each inside its cell, with the line that explains them, and that
-  the command says when it stops short. The test reader works out how many steps there should be for the N given.
+  the command says when it stops short. The test reader works out how many steps there should be for the N given,
+  with any total as one more count.
 - That a head start changes no count and nothing on the key but its command, which makes both pages again.
 - That the pictures of neighbors are right.
 - That no print is under 6.5 points on A4, each label stays inside its cell, and no text overlaps. The
@@ -129,7 +141,8 @@ SVG. These are **only tested**:
   not measured in a real font.
 - That the sheet has no command, and that a recipe makes the same puzzle from one version to the next.
   Three pairs of pages with no grade are held to the bytes that they had before there were grades, and
-  three graded pairs to those that they had before there were head starts.
+  three graded pairs to those that they had before there were head starts. Four pairs with a head start and
+  no total are held to their bytes too.
 - That a key with no grade has no triple, and that a grade doesn't change a seed's board.
 - That the options are obeyed, and that the key never goes to the sheet's file, except through a pipe.
 - That the search finds a puzzle at all, and that the audit accepts it. A graded one has ten seconds.
