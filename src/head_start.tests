@@ -1,10 +1,11 @@
-import ./fixtures { two_ahead }
+import ./fixtures { clues_of, grid, two_ahead }
 import ./grades { Grade }
 import ./key_page
 import ./maker { Ending, Recipe }
 import ./proofreader { expect_clear_marks, expect_legible }
 import ./reader { follow_head_start }
 import ./sheet
+import ./solver
 import ./tilings { Tiling }
 
 test "a head start has each cell of its steps, and no other" {
@@ -65,4 +66,17 @@ test "a head start stops before the last comparison, or the grade's last hard st
   puzzle = maker.make(Recipe { tiling: :rosette, scale: :small, ending, seed, grade })
   expect [1, last - 1, last, 10].map(asked => steps_to_give(puzzle, asked))
     == [1, last - 1, last - 1, last - 1]
+}
+
+test "a head start fills in nothing if its first step would leave just six cells" {
+  (board, clues) = (grid(4, 3), clues_of(".12. 3.5. ....", total: 7))
+  key = solver.solve(board, clues) else panic("it's solved")
+  expect key.steps == [3, 0, 0, 3, 0, 3, 0, 3, 1, 1, 2, 2] and key.reasons[1] is :comparison(_, _)
+  expect steps_to_give(audit.approve(board, clues, key), each(1, 10)) == 0
+}
+
+test "a head start stops long before the last hard step, if the total opens a way around it" {
+  recipe = Recipe { tiling: :meadow, scale: :small, ending: :total, seed: 368, grade: :tricky }
+  expect_good_head_starts(recipe, [1, 2, 10])
+  expect steps_to_give(maker.make(recipe), 10) == 1
 }
