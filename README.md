@@ -102,9 +102,9 @@ Turning those numbers into a sentence, such as "A needs 2 more than B", is only 
 Of a head start, it's proved that:
 
 - The marks that the sheet is drawn from agree with the key, and fill just its first steps, each one whole.
-- On a sheet with a total and any marks, the reader described under "A head start" gets stuck with more than
-  six cells open, in whatever order they work (src/shortcuts.stet). It stops short only if every longer start,
-  up to N, would let that reader get down to six.
+- On a sheet with a total, if it fills in anything, the reader described under "A head start" gets stuck with
+  more than six cells open, in whatever order they work (src/shortcuts.stet). It stops short only if every
+  longer start, up to N, would let that reader get down to six.
 - On a sheet with no total, a reader who takes only steps of the easier kinds still gets stuck with more than
   six cells open. With no grade, a reader who takes one count at a time can't finish, though they may get down
   to the last few cells.
