@@ -2,7 +2,7 @@ import random
 import ./board { Board }
 import ./fixtures { clues_of, grid, third_ahead, two_ahead }
 import ./maker { Recipe }
-import ./pictures { read_cells, read_guide, read_steps, read_tally }
+import ./page_scanner { read_cells, read_guide, read_steps, read_tally }
 import ./proofreader { expect_legible }
 import ./solver
 import ./tilings { Scale, Tiling }
@@ -107,6 +107,6 @@ test "a comparison is marked with its kind, and the tally leaves out the total a
   kinds: List<Kind?> = [Kind.crossing, Kind.single, Kind.triple, Kind.single, none]
   rows = kinds.map(kind => Row { sentence: "Words.", kind })
   svg: Html = "<g></g>\n{step_list(rows, Layout(rows.size, Grade.fiendish))}"
-  expect read_steps(svg.xml()).map(row => row.2) == ["crossing", "", "triple", "", ""]
+  expect read_steps(svg.xml()).map(row => row.kind) == ["crossing", "", "triple", "", ""]
   expect read_tally(svg.xml()) == "2 single, 1 crossing, 1 triple"
 }

@@ -1,5 +1,5 @@
 import random
-import ./pictures { read_cells, read_frame }
+import ./page_scanner { read_cells, read_frame }
 import ./proofreader { expect_legible }
 import ./puzzles { Clues }
 import ./sheet

@@ -1,6 +1,8 @@
 // These tests run the real main on a simulated machine.
 import server/scenarios { CommandResult, read_file, run_command }
-import ./pictures { read_cells, read_foot, read_grade, read_guide, read_smallest_print, read_total }
+import ./page_scanner {
+  read_cells, read_foot, read_grade, read_guide, read_smallest_print, read_total,
+}
 import ./proofreader { expect_clear_marks, expect_legible }
 import ./reader { follow_head_start, follow_key, misjudged_cells }
 

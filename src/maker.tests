@@ -1,7 +1,7 @@
 // The audit has checked each of these puzzles. These tests are about whether they're any good.
 import ./fixtures { grid }
 import ./key_page
-import ./pictures { read_grade }
+import ./page_scanner { read_grade }
 import ./proofreader { expect_green_counts, expect_legible }
 import ./puzzles { Reason }
 import ./reader { follow_key }

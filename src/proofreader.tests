@@ -1,5 +1,5 @@
 // Checks that what a page says can be seen on paper.
-import ./pictures {
+import ./page_scanner {
   DrawnCell, DrawnText, Frame, Print, read_cells, read_prose, read_smallest_print,
 }
 
@@ -35,7 +35,7 @@ pub fn expect_legible(svg: Str) {
 
 // Prose is measured in DejaVu Serif, which is the widest font that a page names.
 fn space_taken(text: DrawnText) -> Frame {
-  words = "{text.words} {text.mark}"
+  words = "{text.words} {text.italics}"
   width = text.size * words.trim_end().bytes.sum(serif_width) * if text.is_bold { 1.1 } else { 1.0 }
   left = text.x - text.anchor * width
   Frame {

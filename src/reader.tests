@@ -1,8 +1,9 @@
 // Works through a printed sheet with its printed key, as a reader would. It sees only the two
 // pages, and takes each sentence at its word, so it must share no code with the program.
 import random
-import ./pictures {
-  DrawnCell, read_cells, read_grade, read_guide, read_prose, read_steps, read_tally, read_total,
+import ./page_scanner {
+  DrawnCell, ListedStep, read_cells, read_grade, read_guide, read_prose, read_steps, read_tally,
+  read_total,
 }
 
 // All that the reader below knows before it starts. A person has to learn it from the pages.
@@ -100,7 +101,7 @@ pub fn follow_key(sheet_svg: Str, key_svg: Str) {
   if not skills.is_empty() { expect_to_get_stuck(reader, skills[..skills.size - 1]) }
 
   var used = List<Skill>(), early = List<Skill>()
-  for at, (number, sentence, mark) in read_steps(key_svg) {
+  for at, ListedStep { number, sentence, kind } in read_steps(key_svg) {
     expect number == at + 1
     for _, first in reader.counts {
       for _, second in reader.counts { expect_guide_is_true_of(first, second) }
@@ -109,11 +110,11 @@ pub fn follow_key(sheet_svg: Str, key_svg: Str) {
     (found, skill) = reader.follow(sentence)
     if not skills.is_empty() and skill is some(taken) {
       expect skills.first_where(known => not reader.findings(known).is_empty()) == taken
-      expect mark == if taken is :single { "" } else { taken.name }
+      expect kind == if taken is :single { "" } else { taken.name }
       used.push(taken)
       if reader.open.size > 6 { early.push(taken) }
     } else {
-      expect mark == "" and skill != Skill.triple
+      expect kind == "" and skill != Skill.triple
     }
 
     numbered = reader.open.filter(cell => solved[cell].labels == ["{number}"])
@@ -158,9 +159,9 @@ pub fn follow_head_start(sheet_svg: Str, key_svg: Str, asked: Int) -> Int {
     empty: positions(printed).filter(at => printed[at].has_cross),
   }
 
-  for (_, sentence, _) in read_steps(key_svg).first_items(asked) {
+  for step in read_steps(key_svg).first_items(asked) {
     var ahead = copy reader
-    (found, _) = ahead.follow(sentence)
+    (found, _) = ahead.follow(step.sentence)
     ahead.pencil_in(found)
     if not needs_skill(ahead, skills_for(sheet_svg)) { break }
 

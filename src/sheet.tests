@@ -1,5 +1,5 @@
 import random
-import ./pictures { read_cells, read_foot, read_guide }
+import ./page_scanner { read_cells, read_foot, read_guide }
 import ./proofreader { expect_clear_marks, expect_legible }
 import ./tilings { Scale, Tiling }
 

@@ -147,7 +147,7 @@ pub fn read_total(svg: Str) -> Int? {
   total
 }
 
-// `anchor` is the share of the text's width that lies to the left of x. `mark` is any word that
+// `anchor` is the share of the text's width that lies to the left of x. `italics` is any word that
 // follows the rest in italics.
 pub data DrawnText {
   x: F64,
@@ -156,7 +156,7 @@ pub data DrawnText {
   anchor: F64,
   is_bold: Bool,
   words: Text,
-  mark: Text,
+  italics: Text,
 }
 
 fn length(element: Str, name: Str) -> F64 {
@@ -183,7 +183,7 @@ fn read_texts(svg: Str) -> List<DrawnText> {
       },
       is_bold: line.contains("font-weight=\"bold\""),
       words: between(line, ">", "<").trim_end().replace("&#39;", "'"),
-      mark: if line.contains("<tspan") {
+      italics: if line.contains("<tspan") {
         between(line, " <tspan font-style=\"italic\">", "</tspan></text>")
       } else {
         ""
@@ -265,16 +265,18 @@ pub fn read_tally(svg: Str) -> Text {
   read_texts(between(svg, "</g>", "<g id=\"steps\"")).map(line => line.words).join(" ")
 }
 
-// Returns the rows of the key's list, each as its number, the sentence beside it and any mark. They
-// come in the order that they're read: down each column in turn.
-pub fn read_steps(svg: Str) -> List<(Int, Text, Text)> {
+// A row of the key's list. `kind` is any word in italics after the sentence.
+pub data ListedStep { number: Int, sentence: Text, kind: Text }
+
+// Returns the rows of the key's list in the order that they're read: down each column in turn.
+pub fn read_steps(svg: Str) -> List<ListedStep> {
   texts = read_texts(between(svg, "<g id=\"steps\"", "</g>"))
-  var rows = List<(Int, Text, Text)>()
+  var rows = List<ListedStep>()
   for start in texts.sorted_by(text => (text.x, text.y)) {
     number = start.words.to_int() else continue
     [beside] = texts.filter(text => text.y == start.y and start.x < text.x < start.x + 20.0)
       else panic("step {number} has one sentence beside it")
-    rows.push((number, beside.words, beside.mark))
+    rows.push(ListedStep { number, sentence: beside.words, kind: beside.italics })
   }
 
   rows
