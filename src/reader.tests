@@ -64,8 +64,12 @@ fn compare_as_taught(first: Count, second: Count) -> Finding {
   Finding {}
 }
 
-// The guide has nothing but these lessons, so it can't teach a rule that isn't tried here.
-fn expect_guide(sheet_svg: Str, key_svg: Str) {
+// The pages teach all that the reader knows. The key's guide has nothing but these lessons, so it
+// can't teach a rule that isn't tried here.
+fn expect_lessons(sheet_svg: Str, key_svg: Str) {
+  prose = read_prose(sheet_svg).map(line => line.words).join(" ")
+  expect sheet_teaches.filter(lesson => not prose.contains(lesson)) == []
+
   skills = skills_for(sheet_svg)
   expect skills_for(key_svg) == skills
   expect key_svg.contains("triple") == skills.has(:triple)
@@ -80,59 +84,90 @@ fn expect_guide(sheet_svg: Str, key_svg: Str) {
   }
 }
 
-fn expect_to_learn(svg: Str, lessons: [Text]) {
-  prose = read_prose(svg).map(line => line.words).join(" ")
-  expect lessons.filter(lesson => not prose.contains(lesson)) == []
-}
-
-// Expects each sentence to be true when it's reached, and to decide just the cells that bear its
-// number, in the way that the key draws them.
+// Solves the sheet by taking the key at its word, and expects all that the pages say to be true.
 pub fn follow_key(sheet_svg: Str, key_svg: Str) {
-  expect_to_learn(sheet_svg, sheet_teaches)
-  expect_guide(sheet_svg, key_svg)
+  expect_lessons(sheet_svg, key_svg)
 
   (printed, solved) = (read_cells(sheet_svg, "board"), read_cells(key_svg, "board"))
-  expect solved.map(cell => cell.corners.size) == printed.map(cell => cell.corners.size)
-  expect neighbors_of(solved) == neighbors_of(printed)
+  expect_same_board(printed, solved)
   expect_letters_in_reading_order(solved)
 
-  var reader = Reader(printed, solved, read_total(sheet_svg))
+  start = Reader(printed, solved, read_total(sheet_svg))
+  taken = take_steps(start, read_steps(key_svg), solved)
   skills = skills_for(sheet_svg)
-  if not skills.is_empty() { expect_to_get_stuck(reader, skills[..skills.size - 1]) }
+  if skills.is_empty() {
+    expect_no_grade(taken, read_tally(key_svg))
+  } else {
+    expect_kinds(taken, skills)
+    expect_tally(taken, skills, read_tally(key_svg))
+    expect_to_get_stuck(start, skills[..skills.size - 1])
+  }
+}
 
-  var used = List<Skill>(), early = List<Skill>()
-  for at, ListedStep { number, sentence, kind } in read_steps(key_svg) {
-    expect number == at + 1
+// A step of the key, as the reader found it to be.
+data TakenStep {
+  before: Reader,
+  skill: Skill?,  // none for the total's step
+  listed_kind: Text,
+}
+
+// Expects each sentence to be true when it's reached, and the last to leave nothing to do.
+fn take_steps(start: Reader, steps: [ListedStep], solved: [DrawnCell]) -> List<TakenStep> {
+  var reader = copy start, taken = List<TakenStep>()
+  for at, step in steps {
+    expect step.number == at + 1
     for _, first in reader.counts {
       for _, second in reader.counts { expect_guide_is_true_of(first, second) }
     }
 
-    (found, skill) = reader.follow(sentence)
-    if not skills.is_empty() and skill is some(taken) {
-      expect skills.first_where(known => not reader.findings(known).is_empty()) == taken
-      expect kind == if taken is :single { "" } else { taken.name }
-      used.push(taken)
-      if reader.open.size > 6 { early.push(taken) }
-    } else {
-      expect kind == "" and skill != Skill.triple
-    }
-
-    numbered = reader.open.filter(cell => solved[cell].labels == ["{number}"])
-    expect not numbered.is_empty()
-    expect found.truffles == numbered.filter(cell => solved[cell].has_truffle)
-    expect found.empty == numbered.filter(cell => not solved[cell].has_truffle)
+    (found, skill) = reader.follow(step.sentence)
+    expect_drawn_as_found(found, step.number, reader.open, solved)
+    taken.push(TakenStep { before: reader, skill, listed_kind: step.kind })
     reader.pencil_in(found)
   }
 
   expect reader.open.is_empty() and reader.counts.all((_, count) => count.needs == 0)
-  expect reader.has_used_total == (reader.truffles_left is not none)
+  expect taken.any(step => step.skill is none) == (reader.truffles_left is not none)
+  taken
+}
 
-  if skills.last() is some(hardest) { expect early.count(skill => skill == hardest) >= 3 }
-  expect read_tally(key_svg)
-    == skills
-      .filter(skill => used.has(skill))
-      .map(skill => "{used.count(other => other == skill)} {skill.name}")
-      .join(", ")
+// A sentence decides just the cells that bear its number, in the way that the key draws them.
+fn expect_drawn_as_found(found: Finding, number: Int, open: [Int], solved: [DrawnCell]) {
+  numbered = open.filter(cell => solved[cell].labels == ["{number}"])
+  expect not numbered.is_empty()
+  expect found.truffles == numbered.filter(cell => solved[cell].has_truffle)
+  expect found.empty == numbered.filter(cell => not solved[cell].has_truffle)
+}
+
+// A key with no grade has no triple, and says nothing of the kinds.
+fn expect_no_grade(taken: [TakenStep], tally: Str) {
+  for step in taken { expect step.listed_kind == "" and step.skill != Skill.triple }
+  expect tally == ""
+}
+
+// Each step is of the easiest kind that would help, and the list names each comparison's kind. At
+// least three are of the hardest kind, and begin with more than six cells open.
+fn expect_kinds(taken: [TakenStep], skills: [Skill]) {
+  for step in taken {
+    if step.skill is some(skill) {
+      expect skills.first_where(known => not step.before.findings(known).is_empty()) == skill
+      expect step.listed_kind == if skill is :single { "" } else { skill.name }
+    } else {
+      expect step.listed_kind == ""
+    }
+  }
+
+  expect taken.count(step => step.skill == skills.last() and step.before.open.size > 6) >= 3
+}
+
+fn expect_tally(taken: [TakenStep], skills: [Skill], tally: Str) {
+  var parts = List<Text>()
+  for skill in skills {
+    uses = taken.count(step => step.skill == skill)
+    if uses > 0 { parts.push("{uses} {skill.name}") }
+  }
+
+  expect tally == parts.join(", ")
 }
 
 // Works with just these kinds of step, in a few random orders.
@@ -190,17 +225,6 @@ fn needs_skill(start: Reader, skills: [Skill]) -> Bool {
 
   if not skills.is_empty() or reader.truffles_left is not none { return reader.open.size > 6 }
   not reader.findings(:nested).is_empty() or not reader.findings(:crossing).is_empty()
-}
-
-// Returns the cells that a reader would get wrong by comparing these two counts at the start.
-pub fn misjudged_cells(sheet_svg: Str, key_svg: Str, first: Str, second: Str) -> List<Int> {
-  expect_guide(sheet_svg, key_svg)
-
-  solved = read_cells(key_svg, "board")
-  reader = Reader(read_cells(sheet_svg, "board"), solved, read_total(sheet_svg))
-  found = compare_as_taught(reader.count(first), reader.count(second))
-  found.truffles.filter(cell => not solved[cell].has_truffle)
-    + found.empty.filter(cell => solved[cell].has_truffle)
 }
 
 // What a count still lacks, and the undecided cells around it.
@@ -290,7 +314,6 @@ type Reader {
   counts: Map<Text, Count>,  // by their letters
   open: List<Int>,
   truffles_left: Int?,  // none if the sheet gives no total
-  has_used_total: Bool = false,
 }
 
 // The numbers come from the sheet, and only their letters from the key.
@@ -334,8 +357,8 @@ fn Reader.findings(self, skill: Skill) -> List<Finding> {
   found.filter(finding => finding != Finding {})
 }
 
-// Returns what a sentence decides, and its kind of step.
-fn Reader.follow(edit self, sentence: Str) -> (Finding, Skill?) {
+// Returns what a sentence decides, and its kind of step. The total's step is of none.
+fn Reader.follow(self, sentence: Str) -> (Finding, Skill?) {
   match sentence.trim_suffix(".").words().list() {
     [name, "has", "all", "its", "truffles"] => {
       expect @count(name).needs == 0
@@ -354,7 +377,6 @@ fn Reader.follow(edit self, sentence: Str) -> (Finding, Skill?) {
     ["The", "total", "leaves", left, "for", "these", cells, "cells"] => {
       expect @truffles_left is not none and left.to_int() == @truffles_left
       expect cells.to_int() == @open.size
-      @has_used_total = true
       (@weigh_total(), none)
     }
     else => panic("a reader can't follow \"{sentence}\"")
@@ -404,6 +426,11 @@ fn Reader.pencil_in(edit self, found: Finding) {
     count.needs -= found.truffles.count(cell => count.open.has(cell))
     count.open = without(count.open, decided)
   }
+}
+
+fn expect_same_board(printed: [DrawnCell], solved: [DrawnCell]) {
+  expect solved.map(cell => cell.corners.size) == printed.map(cell => cell.corners.size)
+  expect neighbors_of(solved) == neighbors_of(printed)
 }
 
 // A row's cells have their middles level, but for the rounding of their corners.
