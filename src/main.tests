@@ -29,6 +29,8 @@ fn name_and_options(key_svg: Str) -> (Text, Text) {
   (name, options)
 }
 
+// Printing and saving
+
 test "it prints the sheet, or saves the same one" with scenarios {
   with_tool(() => {
     printed = run_command("--size small --seed 7")
@@ -38,52 +40,23 @@ test "it prints the sheet, or saves the same one" with scenarios {
   })
 }
 
-test "the key's foot names a random sheet, and has the command that makes it again" with scenarios {
-  with_tool(() => {
-    (first, key_svg) = printed_pages("--size small")
-    (name, options) = name_and_options(key_svg)
-    expect read_foot(first) == name
-    expect options.starts_with("--seed {name.trim_prefix("Puzzle ")} ")
-    expect run_command(options).stdout == first
-  })
-}
-
-test "the sheet's foot has just the seed, and its file has no command" with scenarios {
-  seed = each(0, 7, 4_294_967_295)
-  with_tool(() => {
-    svg = run_command("--seed {seed} --size small").stdout
-    expect read_foot(svg) == "Puzzle {seed}"
-    expect ["--", "seed", "rosette", "quilt", "small"].filter(word => svg.contains(word)) == []
-  })
-}
-
-test "each run without a seed makes a new puzzle" with scenarios {
-  with_tool(() => {
-    expect run_command("--size small").stdout != run_command("--size small").stdout
-  })
-}
-
-test "the total is printed unless the counts are enough" with scenarios {
-  with_tool(() => {
-    small = "--seed 1 --size small --tiling rosette"
-    expect run_command(small).stdout.contains(">17 truffles are buried in all.<")
-    expect not run_command("{small} --ending counts").stdout.contains("buried in all")
-  })
-}
-
-test "a wrong option is refused" with scenarios {
-  with_tool(() => {
-    refused = run_command(each("--seed -1", "--seed 4294967296", "--size huge", "--tiling x", "x"))
-    expect refused.exit_code == 2 and refused.stdout == "" and refused.stderr != ""
-  })
-}
-
 test "a sheet that can't be saved is reported" with scenarios {
   with_tool(() => {
     expect run_command("--size small -o missing/sheet.svg") == CommandResult {
       exit_code: 1,
       stderr: "truffles: \"missing/sheet.svg\": no such file or folder\n",
     }
+  })
+}
+
+test "a key that can't be saved is reported, and the sheet is kept" with scenarios {
+  with_tool(() => {
+    expect run_command("--size small -o sheet.svg -k missing/key.svg") == CommandResult {
+      exit_code: 1,
+      stderr: "truffles: \"missing/key.svg\": no such file or folder\n",
+    }
+
+    expect saved("sheet.svg").contains("Count the Buried Truffles")
   })
 }
 
@@ -98,6 +71,98 @@ test "the key never replaces the sheet" with scenarios {
     refused = run_command("{options} -o {sheet_file} --key {key_file}")
     expect refused.exit_code == 2 and refused.stdout == "" and refused.stderr.contains("sheet")
     expect saved(sheet_file).contains("Count the Buried Truffles")
+  })
+}
+
+// Options
+
+// Expects both pages to be those of the recipe, with this command at the key's foot.
+fn expect_pages(options: Str, recipe: Recipe, command: Str) {
+  puzzle = maker.make(recipe)
+  with_tool(() => {
+    expect run_command("{options} -k key.svg")
+      == CommandResult { stdout: sheet.draw(puzzle.board, puzzle.clues, recipe.grade, recipe.seed) }
+    key_svg = saved("key.svg")
+    expect key_svg == key_page.draw(puzzle, recipe.seed, command)
+    expect read_foot(key_svg) == "Puzzle {recipe.seed}: {command}"
+  })
+}
+
+test "each option is obeyed, and is named at the foot of the key" with scenarios {
+  options = "--seed 3 --tiling quilt --size large --ending counts"
+  recipe = Recipe { seed: 3, tiling: :quilt, scale: :large, ending: :counts }
+  expect_pages(options, recipe, "truffles {options}")
+}
+
+test "by default, the seed picks the tiling of a medium puzzle that needs the total"
+    with scenarios {
+  recipe = Recipe { seed: 4, tiling: :quilt, scale: :medium, ending: :total }
+  expect_pages("--seed 4", recipe, "truffles --seed 4 --tiling quilt --size medium --ending total")
+}
+
+test "a graded key's command makes its puzzle again" with scenarios {
+  options = "--seed 3 --tiling meadow --size small --ending total --grade tricky"
+  recipe = Recipe { seed: 3, tiling: :meadow, scale: :small, ending: :total, grade: :tricky }
+  expect_pages(options, recipe, "truffles {options}")
+}
+
+test "the total is printed unless the counts are enough" with scenarios {
+  with_tool(() => {
+    small = "--seed 1 --size small --tiling rosette"
+    expect run_command(small).stdout.contains(">17 truffles are buried in all.<")
+    expect not run_command("{small} --ending counts").stdout.contains("buried in all")
+  })
+}
+
+test "each run without a seed makes a new puzzle" with scenarios {
+  with_tool(() => {
+    expect run_command("--size small").stdout != run_command("--size small").stdout
+  })
+}
+
+test "a wrong option is refused" with scenarios {
+  with_tool(() => {
+    refused = run_command(each("--seed -1", "--seed 4294967296", "--size huge", "--tiling x", "x"))
+    expect refused.exit_code == 2 and refused.stdout == "" and refused.stderr != ""
+  })
+}
+
+test "any other grade is refused, with a list of the three" with scenarios {
+  with_tool(() => {
+    refused = run_command("--seed 7 --grade{each(" hard", " Gentle", " fiend", " none", "=")}")
+    expect refused.exit_code == 2 and refused.stdout == ""
+    expect ["gentle", "tricky", "fiendish"].all(grade => refused.stderr.contains(grade))
+  })
+}
+
+test "any other head start is refused, with the option's name and its range" with scenarios {
+  value = each(" 0", " 11", " two", " -1", " 1.5", "=", " 99999999999999999999")
+  with_tool(() => {
+    expect run_command("--seed 7 --head-start{value}") == CommandResult {
+      exit_code: 2,
+      stderr: "truffles: --head-start has to be a whole number from 1 to 10 (see --help)\n",
+    }
+  })
+}
+
+// What the pages show
+
+test "the sheet's foot has just the seed, and its file has no command" with scenarios {
+  seed = each(0, 7, 4_294_967_295)
+  with_tool(() => {
+    svg = run_command("--seed {seed} --size small").stdout
+    expect read_foot(svg) == "Puzzle {seed}"
+    expect ["--", "seed", "rosette", "quilt", "small"].filter(word => svg.contains(word)) == []
+  })
+}
+
+test "the key's foot names a random sheet, and has the command that makes it again" with scenarios {
+  with_tool(() => {
+    (first, key_svg) = printed_pages("--size small")
+    (name, options) = name_and_options(key_svg)
+    expect read_foot(first) == name
+    expect options.starts_with("--seed {name.trim_prefix("Puzzle ")} ")
+    expect run_command(options).stdout == first
   })
 }
 
@@ -168,55 +233,6 @@ test "saved pages are true and legible, and only the key has the command" with s
   })
 }
 
-// Expects both pages to be those of the recipe, with this command at the key's foot.
-fn expect_pages(options: Str, recipe: Recipe, command: Str) {
-  puzzle = maker.make(recipe)
-  with_tool(() => {
-    expect run_command("{options} -k key.svg")
-      == CommandResult { stdout: sheet.draw(puzzle.board, puzzle.clues, recipe.grade, recipe.seed) }
-    key_svg = saved("key.svg")
-    expect key_svg == key_page.draw(puzzle, recipe.seed, command)
-    expect read_foot(key_svg) == "Puzzle {recipe.seed}: {command}"
-  })
-}
-
-test "each option is obeyed, and is named at the foot of the key" with scenarios {
-  options = "--seed 3 --tiling quilt --size large --ending counts"
-  recipe = Recipe { seed: 3, tiling: :quilt, scale: :large, ending: :counts }
-  expect_pages(options, recipe, "truffles {options}")
-}
-
-test "by default, the seed picks the tiling of a medium puzzle that needs the total"
-    with scenarios {
-  recipe = Recipe { seed: 4, tiling: :quilt, scale: :medium, ending: :total }
-  expect_pages("--seed 4", recipe, "truffles --seed 4 --tiling quilt --size medium --ending total")
-}
-
-test "a key that can't be saved is reported, and the sheet is kept" with scenarios {
-  with_tool(() => {
-    expect run_command("--size small -o sheet.svg -k missing/key.svg") == CommandResult {
-      exit_code: 1,
-      stderr: "truffles: \"missing/key.svg\": no such file or folder\n",
-    }
-
-    expect saved("sheet.svg").contains("Count the Buried Truffles")
-  })
-}
-
-test "a graded key's command makes its puzzle again" with scenarios {
-  options = "--seed 3 --tiling meadow --size small --ending total --grade tricky"
-  recipe = Recipe { seed: 3, tiling: :meadow, scale: :small, ending: :total, grade: :tricky }
-  expect_pages(options, recipe, "truffles {options}")
-}
-
-test "any other grade is refused, with a list of the three" with scenarios {
-  with_tool(() => {
-    refused = run_command("--seed 7 --grade{each(" hard", " Gentle", " fiend", " none", "=")}")
-    expect refused.exit_code == 2 and refused.stdout == ""
-    expect ["gentle", "tricky", "fiendish"].all(grade => refused.stderr.contains(grade))
-  })
-}
-
 // An editor may come back for the key of a puzzle that's already in print.
 test "the same options and seed always make the same pages, byte for byte" with scenarios {
   started = "--tiling rosette --size small --ending counts --head-start 10"
@@ -240,6 +256,8 @@ test "the same options and seed always make the same pages, byte for byte" with 
     expect sum == checksum
   })
 }
+
+// Head starts
 
 // Expects `given` steps to be filled in, with so many truffles and crosses. If that's fewer than
 // were asked for, the warning has to say that the puzzle would no longer do what `loss` says.
@@ -314,14 +332,4 @@ test "the longest command fits at the foot of the key" with scenarios {
   set_time_limit(120s)
   options = "--seed 4294967295 --tiling meadow --size medium --ending counts --grade fiendish"
   expect_head_start(options, 10, 10, (10, 24))
-}
-
-test "any other head start is refused, with the option's name and its range" with scenarios {
-  value = each(" 0", " 11", " two", " -1", " 1.5", "=", " 99999999999999999999")
-  with_tool(() => {
-    expect run_command("--seed 7 --head-start{value}") == CommandResult {
-      exit_code: 2,
-      stderr: "truffles: --head-start has to be a whole number from 1 to 10 (see --help)\n",
-    }
-  })
 }
