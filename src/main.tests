@@ -40,18 +40,22 @@ test "it prints the sheet, or saves the same one" with scenarios {
   })
 }
 
-test "a sheet that can't be saved is reported" with scenarios {
+test "a sheet that can't be saved is reported, and no key is saved" with scenarios {
+  options = each("--size small", "--seed 7 --size small -k key.svg")
   with_tool(() => {
-    expect run_command("--size small -o missing/sheet.svg") == CommandResult {
+    expect run_command("{options} -o missing/sheet.svg") == CommandResult {
       exit_code: 1,
       stderr: "truffles: \"missing/sheet.svg\": no such file or folder\n",
     }
+
+    expect read_file("key.svg") is none
   })
 }
 
 test "a key that can't be saved is reported, and the sheet is kept" with scenarios {
+  options = each("--size small", "--seed 7 --size small")
   with_tool(() => {
-    expect run_command("--size small -o sheet.svg -k missing/key.svg") == CommandResult {
+    expect run_command("{options} -o sheet.svg -k missing/key.svg") == CommandResult {
       exit_code: 1,
       stderr: "truffles: \"missing/key.svg\": no such file or folder\n",
     }
@@ -100,6 +104,14 @@ test "by default, the seed picks the tiling of a medium puzzle that needs the to
   expect_pages("--seed 4", recipe, "truffles --seed 4 --tiling quilt --size medium --ending total")
 }
 
+test "a seed of 0 is a seed like any other" with scenarios {
+  with_tool(() => {
+    expect run_command("--seed 0 --out sheet.svg --key key.svg") == CommandResult {}
+    expect read_foot(saved("key.svg"))
+      == "Puzzle 0: truffles --seed 0 --tiling rosette --size medium --ending total"
+  })
+}
+
 test "a graded key's command makes its puzzle again" with scenarios {
   options = "--seed 3 --tiling meadow --size small --ending total --grade tricky"
   recipe = Recipe { seed: 3, tiling: :meadow, scale: :small, ending: :total, grade: :tricky }
@@ -124,6 +136,18 @@ test "a wrong option is refused" with scenarios {
   with_tool(() => {
     refused = run_command(each("--seed -1", "--seed 4294967296", "--size huge", "--tiling x", "x"))
     expect refused.exit_code == 2 and refused.stdout == "" and refused.stderr != ""
+  })
+}
+
+test "a wrong seed or tiling is refused, with what it may be" with scenarios {
+  (options, message) = each(
+    ("--seed 4294967296", "--seed must be from 0 to 4294967295"),
+    ("--seed 7 --tiling hexagon", "--tiling has to be one of rosette, quilt, meadow"),
+  )
+
+  with_tool(() => {
+    expect run_command(options)
+      == CommandResult { exit_code: 2, stderr: "truffles: {message} (see --help)\n" }
   })
 }
 
@@ -321,6 +345,7 @@ test "a head start leaves hard work that the total can't replace" with scenarios
     ("--seed 31 --tiling rosette", 10, 7, (11, 20), "need a comparison"),
     ("--seed 50 --tiling rosette", 10, 7, (14, 21), "need a comparison"),
     ("--seed 30 --tiling rosette --grade tricky", 10, 4, (7, 7), "be tricky"),
+    ("--seed 368 --tiling meadow --grade tricky", 10, 1, (1, 2), "be tricky"),
     ("--seed 578 --tiling meadow --grade tricky", 10, 2, (2, 4), "be tricky"),
     ("--seed 95 --tiling meadow --grade fiendish", 10, 8, (8, 12), "be fiendish"),
   )
