@@ -1,6 +1,8 @@
 // Small boards for tests that are worked out by hand.
+import ./audit { Puzzle }
 import ./board { Board, Cell, Point }
 import ./puzzles { Clues, Key, Triple }
+import ./solver
 
 // A plain grid of squares, whose cells are in reading order.
 pub fn grid(columns: Int, rows: Int) -> Board {
@@ -13,6 +15,12 @@ pub fn grid(columns: Int, rows: Int) -> Board {
   }
 
   Board(cells)
+}
+
+// Solves and audits these clues on a grid.
+pub fn grid_puzzle(columns: Int, rows: Int, clues: Clues) -> Puzzle {
+  board = grid(columns, rows)
+  audit.approve(board, clues, solver.solve(board, clues) else panic("it's solved"))
 }
 
 // Reads a picture such as "1. .2", with a digit for a count. Spaces only set the rows apart.

@@ -1,14 +1,13 @@
 // The page with the answer. It numbers the cells in the order they can be decided, and says why.
 import markup
 import ./audit { Puzzle }
-import ./counting { neighbors_hold_hidden_truffles }
 import ./drawing {
   Area, Position, Room, View, centered_text, content_width, faint_ink, ink, label, margin, number,
   page_height, page_width,
 }
 import ./grades { Grade, Kind, kind_of_step }
-import ./puzzles { Clues, Triple }
-import ./rules { found_in_all, needs, shows_count }
+import ./key_sentences { explain, name_of }
+import ./puzzles { Key }
 
 const guide_top = 112.0
 
@@ -17,8 +16,6 @@ const guide_top = 112.0
 const min_board_height = 630.0
 
 const step_color = "#a8431c"
-
-const alphabet = "ABCDEFGHJKLMNPQRSTUVWXYZ"  // Under a count, I and O would look like digits.
 
 const guide: List<Text> = [
   "The cells are numbered in the order they can be decided, and the dark ones hold truffles.",
@@ -176,16 +173,6 @@ fn lettered_count(room: Room, count: Int, name: Str) -> Html {
     """
 }
 
-// The counts are named A to Z, and then AA, AB and so on, in reading order.
-fn name_of(clues: Clues, cell: Int) -> Text {
-  letters(clues.counts[..cell].count(count => count is not none))
-}
-
-fn letters(index: Int) -> Text {
-  last = Char(alphabet[index % alphabet.size])
-  if index < alphabet.size { "{last}" } else { "{letters(index / alphabet.size - 1)}{last}" }
-}
-
 fn step_list(steps: [Row], layout: Layout) -> Html {
   Layout { columns, rows, font_size, .. } = layout
   var svg: Html = ""
@@ -221,59 +208,4 @@ fn tally(steps: [Row], layout: Layout) -> Html {
     11.0,
     parts.join(", "),
   )
-}
-
-fn explain(puzzle: Puzzle, step: Int) -> Text {
-  Puzzle { clues, key, .. } = puzzle
-  match key.reasons[step - 1] {
-    :satisfied(cell) => "{name_of(clues, cell)} has all its truffles."
-    :crowded(cell) => "{name_of(clues, cell)} needs all its open cells."
-    :comparison(more, fewer) => {
-      lead = still_needed(puzzle, more, step) - still_needed(puzzle, fewer, step)
-      "{name_of(clues, more)} needs {lead} more than {name_of(clues, fewer)}."
-    }
-    :triple(Triple { first, second, third, is_third_ahead }) => {
-      (two, one) = ("{name_of(clues, first)} and {name_of(clues, second)}", name_of(clues, third))
-      pooled = still_needed(puzzle, first, step) + still_needed(puzzle, second, step)
-      lead = still_needed(puzzle, third, step) - pooled
-      if is_third_ahead {
-        "{one} needs {lead} more than {two}."
-      } else {
-        "{two} need {-lead} more than {one}."
-      }
-    }
-    :total =>
-      "The total leaves {still_buried(puzzle, step)} for these {key.cells_of(step).size} cells."
-  }
-}
-
-// The truffles around a count that haven't been found before this step.
-fn still_needed(puzzle: Puzzle, cell: Int, step: Int) -> Int {
-  proved require shows_count(puzzle.clues, cell)
-  claim result == needs(puzzle.board, puzzle.clues, puzzle.key, step, cell)
-
-  proof neighbors_hold_hidden_truffles(
-    puzzle.board, puzzle.key, step, cell, puzzle.board.cells.size,
-  )
-  puzzle.board.neighbors[cell].count(
-    near => puzzle.key.truffles[near] and puzzle.key.steps[near] >= step
-  )
-}
-
-// The truffles on the whole board that haven't been found before this step.
-fn still_buried(puzzle: Puzzle, step: Int) -> Int {
-  claim if puzzle.clues.total is some(total) {
-    result == total - found_in_all(puzzle.key, step, puzzle.board.cells.size)
-  }
-
-  var count = 0
-  for cell, is_truffle in puzzle.key.truffles {
-    invariant count
-      == puzzle.key.truffles[..cell].count(is_buried => is_buried)
-        - found_in_all(puzzle.key, step, cell)
-
-    if is_truffle and puzzle.key.steps[cell] >= step { count += 1 }
-  }
-
-  count
 }

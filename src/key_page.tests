@@ -1,47 +1,16 @@
 import random
 import ./board { Board }
-import ./fixtures { clues_of, grid, third_ahead, two_ahead }
+import ./fixtures { clues_of, grid_puzzle }
+import ./key_sentences { explain }
 import ./maker { Recipe }
 import ./page_scanner { read_cells, read_guide, read_steps, read_tally }
 import ./proofreader { expect_legible }
-import ./solver
 import ./tilings { Scale, Tiling }
-
-fn grid_puzzle(columns: Int, rows: Int, clues: Clues) -> Puzzle {
-  board = grid(columns, rows)
-  audit.approve(board, clues, solver.solve(board, clues) else panic("it's solved"))
-}
-
-fn explanations(columns: Int, rows: Int, clues: Clues) -> List<Text> {
-  puzzle = grid_puzzle(columns, rows, clues)
-  List.filled_by(puzzle.key.reasons.size, at => explain(puzzle, at + 1))
-}
-
-test "each kind of step is put in words" {
-  expect explanations(3, 2, clues_of("121 ..."))
-    == ["B needs 1 more than A.", "C has all its truffles.", "A needs all its open cells."]
-  expect explanations(3, 2, clues_of("111 ..."))[0] == "A needs 0 more than B."
-  expect explanations(5, 1, clues_of(".1.1.", total: 2))
-    == ["The total leaves 2 for these 3 cells."]
-}
-
-test "a triple is put in words, either way round" {
-  ((clues, key), sentence) = each(
-    (third_ahead(), "A needs 0 more than B and C."),
-    (two_ahead(), "B and C need 3 more than A."),
-  )
-
-  expect explain(audit.approve(grid(4, 3), clues, key), 1) == sentence
-}
 
 test "the page says when a comparison works, and which side gets the truffles" {
   guide = read_guide(draw(grid_puzzle(3, 2, clues_of(each("121 ...", "111 ..."))), 0, ""))
   expect guide.contains("by exactly the number of open (undecided) cells that only it touches")
   expect guide.contains("Those cells then hold truffles")
-}
-
-test "the counts' names skip I and O, and go on after Z" {
-  expect [0, 7, 8, 23, 24, 25, 47, 48].map(letters) == ["A", "H", "J", "Z", "AA", "AB", "AZ", "BA"]
 }
 
 test "each cell shows its step, and each step is listed" {
@@ -60,7 +29,7 @@ test "each cell shows its step, and each step is listed" {
 fn crowded_key(board: Board, step_count: Int, shows_counts: Bool, grade: Grade? = none) -> Text {
   layout = Layout(step_count, grade)
   view = View.fitting(board.cells, layout.board_area())
-  var cells = view.empty_board(board, Clues { counts: List.filled(board.size(), none) })
+  var cells = view.empty_board(board, puzzles.Clues { counts: List.filled(board.size(), none) })
   for at, cell in board.cells {
     if shows_counts {
       cells.add(lettered_count(view.room(cell), board.neighbors[at].size, "DW"))
