@@ -9,7 +9,8 @@ pub type Kind = single | nested | crossing | triple
 pub fn Kind.is_easier_than(self, other: Kind) -> Bool { Int(self) < Int(other) }
 
 // `max_steps` is how many the key's page has room for, beside that grade's guide and a large
-// rosette.
+// rosette (see key_layout.stet). The search passes over a longer key, so a change to it changes
+// which puzzle some seeds make.
 pub table Grade | title: Str | hardest: Kind | max_steps: Int {
   gentle        | "Gentle"   | :nested       | 72
   tricky        | "Tricky"   | :crossing     | 69

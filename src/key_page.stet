@@ -1,65 +1,29 @@
-// The page with the answer. It numbers the cells in the order they can be decided, and says why.
+// Draws the page with the answer. It numbers the cells in the order they can be decided, and says
+// why.
 import markup
 import ./audit { Puzzle }
 import ./drawing {
   Area, Position, Room, View, centered_text, content_width, faint_ink, ink, label, margin, number,
-  page_height, page_width,
+  page_width,
 }
-import ./grades { Grade, Kind, kind_of_step }
+import ./grades { Kind, kind_of_step }
+import ./key_guide
+import ./key_layout { Layout, ListStyle, Style }
 import ./key_sentences { explain, name_of }
-import ./puzzles { Key }
-
-const guide_top = 112.0
-
-// The board gets this and a row of the list, at least. With less, a large rosette's triangles would
-// have no room for 6.5 points, which is 9.2 units.
-const min_board_height = 630.0
 
 const step_color = "#a8431c"
 
-const guide: List<Text> = [
-  "The cells are numbered in the order they can be decided, and the dark ones hold truffles.",
-  "The counts are green, and have letters. What a count needs is the truffles that it still lacks.",
-  "Comparing two counts works when one needs more than the other by exactly the number of open"
-    + " (undecided) cells",
-  "that only it touches, which may be none. Those cells then hold truffles, and the open cells that"
-    + " only the other touches",
-  "are empty. Any other pair decides nothing, unless one of the two has all its truffles or needs"
-    + " all its open cells.",
-]
-
-const total_guide =
-  "At the end, only one way to fill the last cells fits both the counts and what the total leaves."
-
-const nested_guide = "A step with one count is a single. The list marks a comparison as nested if every open cell of one"
-  + " count also touches the other."
-
-const crossing_guide = "It marks a comparison as crossing if each count has open cells of its own."
-
-const triple_guide: List<Text> = [
-  "In a triple, two counts that share no open cell act as one, with their needs added and their open"
-    + " cells pooled. Compare them, by the",
-  "same rule, with a third count that shares an open cell with each. It works either way round: the"
-    + " third may need more, or the two may.",
-]
-
-table grade_guide(grade: Grade?) -> List<Text> {
-  none            => []
-  some(:gentle)   => [nested_guide]
-  some(:tricky)   => [nested_guide, crossing_guide]
-  some(:fiendish) => [nested_guide, "{crossing_guide} It marks a step with three counts as a triple."] + triple_guide
-}
-
 pub fn draw(puzzle: Puzzle, seed: u32, command: Str) -> Text {
   Puzzle { board, key, grade, .. } = puzzle
+  style = Style(grade)
   rows = List.filled_by(key.reasons.size, at => Row {
     sentence: explain(puzzle, at + 1),
-    kind: if grade is none { none } else { kind_of_step(board, key, at + 1) },
+    kind: if style.names_kinds { kind_of_step(board, key, at + 1) } else { none },
   })
 
-  layout = Layout(rows.size, grade)
+  layout = Layout(style, rows.size)
   body = Html.join([
-    guide_lines(grade, key.uses_total(), layout),
+    guide_lines(style, key.uses_total()),
     solved_board(puzzle, layout.board_area()),
     step_list(rows, layout),
   ])
@@ -70,69 +34,14 @@ pub fn draw(puzzle: Puzzle, seed: u32, command: Str) -> Text {
 // A step in the list. Only a graded key gives its kind.
 data Row { sentence: Text, kind: Kind? }
 
-// How the page is set. The list's last row sits on the margin, and the board gets the room between
-// the guide and the list.
-data Layout {
-  guide_size: F64,
-  guide_spacing: F64,
-  board_top: F64,
-  list_gap: F64,  // from the board to the list's first baseline, with room for any tally
-  columns: Int,
-  rows: Int,
-  row_height: F64,
-  font_size: F64,
-}
-
-// A long list is set more tightly, to leave room for the board.
-fn Layout.new(step_count: Int, grade: Grade?) -> Layout {
-  (columns, row_height, font_size) = list_style(grade is not none, step_count)
-  (guide_size, guide_spacing, list_gap) = if grade is none {
-    (12.0, 15.0, 24.0)
-  } else {
-    (10.0, 12.0, 32.0)
-  }
-
-  // The guide keeps a line for the total, whether it's used or not.
-  board_top = guide_top + guide_spacing * F64(guide.size + grade_guide(grade).size) + 14.0
-  rows = step_count.ceil_div(columns)
-  max_list_height = page_height - margin - list_gap - min_board_height - board_top
-  Layout {
-    guide_size,
-    guide_spacing,
-    board_top,
-    list_gap,
-    columns,
-    rows,
-    row_height: min(row_height, max_list_height / F64(rows)),
-    font_size,
-  }
-}
-
-// The list's columns, row height and font size. A graded key's rows are longer.
-table list_style(is_graded: Bool, step_count: Int) -> (Int, F64, F64) {
-  false | 0..=48 => (3, 15.0, 11.5)
-  false | _      => (4, 12.0, 10.0)
-  true  | 0..=32 => (2, 15.0, 11.5)
-  true  | _      => (3, 12.5, 9.5)
-}
-
-fn Layout.baseline(self, row: Int) -> F64 {
-  page_height - margin - @row_height * F64(@rows - 1 - row)
-}
-
-fn Layout.board_area(self) -> Area {
-  height = @baseline(0) - @list_gap - @board_top
-  Area { left: margin, top: @board_top, width: content_width, height }
-}
-
-fn guide_lines(grade: Grade?, uses_total: Bool, layout: Layout) -> Html {
-  var lines = guide + grade_guide(grade)
-  if uses_total { lines.push(total_guide) }
+fn guide_lines(style: Style, uses_total: Bool) -> Html {
+  var lines = style.guide
+  if uses_total { lines.push(key_guide.total_line) }
 
   var svg: Html = ""
   for row, line in lines {
-    baseline = Position { x: page_width / 2.0, y: guide_top + layout.guide_spacing * F64(row) }
-    svg.add(centered_text(baseline, layout.guide_size, line, faint_ink))
+    baseline = Position { x: page_width / 2.0, y: style.guide_baseline(row) }
+    svg.add(centered_text(baseline, style.guide_size, line, faint_ink))
   }
 
   svg
@@ -174,14 +83,14 @@ fn lettered_count(room: Room, count: Int, name: Str) -> Html {
 }
 
 fn step_list(steps: [Row], layout: Layout) -> Html {
-  Layout { columns, rows, font_size, .. } = layout
+  Layout { list: ListStyle { columns, font_size, .. }, rows, .. } = layout
   var svg: Html = ""
   for at, step in steps {
     left = margin + content_width / F64(columns) * F64(at / rows)
     y = number(layout.baseline(at % rows))
     svg.add("""
       <text x="{number(left + 1.75 * font_size)}" y="{y}" text-anchor="end" font-weight="bold" fill="{step_color}">{at + 1}</text>
-      <text x="{number(left + 2.35 * font_size)}" y="{y}">{step.sentence}{mark(step.kind)}</text>
+      <text x="{number(left + 2.35 * font_size)}" y="{y}">{step.sentence}{kind_suffix(step.kind)}</text>
 
       """)
   }
@@ -190,7 +99,7 @@ fn step_list(steps: [Row], layout: Layout) -> Html {
 }
 
 // What follows a comparison's sentence, to say its kind.
-fn mark(kind: Kind?) -> Html {
+fn kind_suffix(kind: Kind?) -> Html {
   match kind {
     none | some(:single) => ""
     some(shown) => " <tspan font-style=\"italic\">{shown.name}</tspan>"

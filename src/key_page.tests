@@ -1,10 +1,12 @@
 import random
 import ./board { Board }
 import ./fixtures { clues_of, grid_puzzle }
+import ./grades { Grade }
 import ./key_sentences { explain }
 import ./maker { Recipe }
 import ./page_scanner { read_cells, read_guide, read_steps, read_tally }
 import ./proofreader { expect_legible }
+import ./puzzles { Clues }
 import ./tilings { Scale, Tiling }
 
 test "the page says when a comparison works, and which side gets the truffles" {
@@ -27,9 +29,10 @@ test "each cell shows its step, and each step is listed" {
 
 // Draws a key with the longest sentences, and with the widest name or step number in every cell.
 fn crowded_key(board: Board, step_count: Int, shows_counts: Bool, grade: Grade? = none) -> Text {
-  layout = Layout(step_count, grade)
+  style = Style(grade)
+  layout = Layout(style, step_count)
   view = View.fitting(board.cells, layout.board_area())
-  var cells = view.empty_board(board, puzzles.Clues { counts: List.filled(board.size(), none) })
+  var cells = view.empty_board(board, Clues { counts: List.filled(board.size(), none) })
   for at, cell in board.cells {
     if shows_counts {
       cells.add(lettered_count(view.room(cell), board.neighbors[at].size, "DW"))
@@ -40,8 +43,7 @@ fn crowded_key(board: Board, step_count: Int, shows_counts: Bool, grade: Grade? 
 
   var rows = List.filled(step_count - 1, longest_row(grade))
   rows.push(Row { sentence: "The total leaves 2 for these 6 cells.", kind: none })
-  body: Html =
-    "{guide_lines(grade, true, layout)}<g id=\"board\">\n{cells}</g>\n{step_list(rows, layout)}"
+  body: Html = "{guide_lines(style, true)}<g id=\"board\">\n{cells}</g>\n{step_list(rows, layout)}"
   drawing.page("Key", grade, "Puzzle 7", body)
 }
 
@@ -75,7 +77,7 @@ test "a graded key is legible with any number of steps that its grade allows" {
 test "a comparison is marked with its kind, and the tally leaves out the total and unused kinds" {
   kinds: List<Kind?> = [Kind.crossing, Kind.single, Kind.triple, Kind.single, none]
   rows = kinds.map(kind => Row { sentence: "Words.", kind })
-  svg: Html = "<g></g>\n{step_list(rows, Layout(rows.size, Grade.fiendish))}"
+  svg: Html = "<g></g>\n{step_list(rows, Layout(Style(Grade.fiendish), rows.size))}"
   expect read_steps(svg.xml()).map(row => row.kind) == ["crossing", "", "triple", "", ""]
   expect read_tally(svg.xml()) == "2 single, 1 crossing, 1 triple"
 }
