@@ -9,7 +9,7 @@ import ./grade_rules {
   open_count, easier_kinds_get_stuck, single_counts_get_stuck, would_help,
 }
 import ./grades { Grade, Kind }
-import ./grading { reason_is_no_help }
+import ./audit/grade_checks { reason_is_no_help }
 import ./puzzles { Clues, Key, Mark, Reason }
 import ./rules { agrees_before, is_answer, is_open, numbers_every_cell, shows_first_steps }
 

@@ -1,6 +1,6 @@
 import ./board { Cell, Point }
 import ./fixtures { Spot, clues_for, clues_of, grid, third_ahead, truffles_of, two_ahead }
-import ./puzzles { Triple }
+import ./puzzles { Reason, Triple }
 import ./solver { solve }
 
 // The key to the counts 1 2 1 above three blank cells.

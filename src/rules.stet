@@ -37,6 +37,12 @@ pub spec fn is_answer(board: Board, clues: Clues, layout: [Bool]) -> Bool {
   obeys_counts(board, clues, layout) and obeys_total(clues, layout)
 }
 
+pub spec fn has_one_answer(board: Board, clues: Clues, key: Key) -> Bool {
+  every layout: List<Bool> {
+    if is_answer(board, clues, layout) { layout == key.truffles }
+  }
+}
+
 // The key gives a step to every cell but those that show a count.
 pub spec fn numbers_every_cell(board: Board, clues: Clues, key: Key) -> Bool {
   clues.counts.size == board.cells.size
@@ -257,6 +263,20 @@ pub spec fn is_real_if_comparison(board: Board, clues: Clues, key: Key, step: In
       and share_open_cell(board, key, step, more, fewer)
   } else {
     true
+  }
+}
+
+// The counts alone would settle no cell of the last step.
+pub spec fn last_cells_need_total(board: Board, clues: Clues, key: Key) -> Bool {
+  every cell in 0..key.steps.size {
+    if key.steps[cell] == key.reasons.size { counts_leave_in_doubt(board, clues, key, cell) }
+  }
+}
+
+pub spec fn counts_leave_in_doubt(board: Board, clues: Clues, key: Key, cell: Int) -> Bool {
+  any other: List<Bool> {
+    obeys_counts(board, clues, other)
+      and has_truffle(other, cell) != has_truffle(key.truffles, cell)
   }
 }
 

@@ -1,11 +1,13 @@
 // The part of the audit that checks that a puzzle deserves its grade.
-import ./board { Board }
-import ./comparisons { any_count_helps }
-import ./counting { bears_out, is_true_if_borne_out }
-import ./grade_rules { has_grade, is_easier, nothing_easier_helps, suits_grade, would_help }
-import ./grades { Grade, Kind, hard_step_count, kind_of_pair, kind_of_step, min_hard_steps }
-import ./puzzles { Clues, Key, Reason }
-import ./rules { is_answer, numbers_every_cell, shows_count }
+import ../board { Board }
+import ../counting { bears_out, is_true_if_borne_out }
+import ../grade_rules { has_grade, is_easier, nothing_easier_helps, suits_grade, would_help }
+import ../grades { Grade, Kind, hard_step_count, kind_of_pair, kind_of_step, min_hard_steps }
+import ../puzzles { Clues, Key, Reason }
+import ../rules {
+  is_answer, is_open, names_given_clues, no_count_helps, numbers_every_cell, shows_count,
+}
+import ./comparison_checks { any_count_helps }
 
 pub fn deserves_grade(board: Board, clues: Clues, key: Key, grade: Grade) -> Bool {
   proved require numbers_every_cell(board, clues, key) and is_answer(board, clues, key.truffles)
@@ -52,7 +54,7 @@ pub proof fn reason_is_no_help(
   reason: Reason,
 ) {
   require numbers_every_cell(board, clues, key), is_answer(board, clues, key.truffles)
-  require rules.no_count_helps(board, clues, key, step)
+  require no_count_helps(board, clues, key, step)
   require every more in 0..board.cells.size {
     has_no_easier_pair(board, clues, key, step, kind, more, board.cells.size)
   }
@@ -61,7 +63,7 @@ pub proof fn reason_is_no_help(
     not would_help(board, clues, key, step, reason)
   }
 
-  if is_easier(board, key, step, reason, kind) and rules.names_given_clues(clues, reason) {
+  if is_easier(board, key, step, reason, kind) and names_given_clues(clues, reason) {
     is_true_if_borne_out(board, clues, key, step, reason, key.truffles)
   }
 }
@@ -69,7 +71,7 @@ pub proof fn reason_is_no_help(
 spec fn is_helpful_pair(board: Board, key: Key, step: Int, more: Int, fewer: Int) -> Bool {
   bears_out(board, key, step, :comparison(more, fewer), key.truffles, board.cells.size)
     and any cell in 0..key.steps.size {
-      rules.is_open(key, step, cell)
+      is_open(key, step, cell)
         and board.are_neighbors(more, cell) != board.are_neighbors(fewer, cell)
     }
 }
