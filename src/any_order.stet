@@ -2,16 +2,19 @@
 // helps keeps helping as other cells are decided, and gets no harder. So if the key is ever left
 // with no easier step, then no easier step can decide any of the cells that were open at that
 // point.
+import ./audit/grade_checks { reason_is_no_help }
 import ./board { Board }
 import ./counting { is_true_if_borne_out }
-import ./grade_rules {
-  has_grade, hardest_kind, is_easier, is_easier_work, is_hard_step, nothing_easier_helps,
-  open_count, easier_kinds_get_stuck, single_counts_get_stuck, would_help,
-}
 import ./grades { Grade, Kind }
-import ./audit/grade_checks { reason_is_no_help }
 import ./puzzles { Clues, Key, Mark, Reason }
-import ./rules { agrees_before, is_answer, is_open, numbers_every_cell, shows_first_steps }
+import ./rules/answers { is_answer }
+import ./rules/sound_keys {
+  agrees_before, is_open, no_count_helps, numbers_every_cell, shows_first_steps,
+}
+import ./rules/true_grades {
+  easier_kinds_get_stuck, hard_steps, hardest_kind, has_grade, is_easier, is_easier_work,
+  is_hard_step, nothing_easier_helps, open_count, single_counts_get_stuck, would_help,
+}
 
 pub proof fn grade_is_true(board: Board, clues: Clues, key: Key, grade: Grade) {
   require numbers_every_cell(board, clues, key), is_answer(board, clues, key.truffles)
@@ -23,9 +26,7 @@ pub proof fn grade_is_true(board: Board, clues: Clues, key: Key, grade: Grade) {
 }
 
 spec fn last_hard_step(board: Board, key: Key, grade: Grade, last: Int) -> Int {
-  claim if grade_rules.hard_steps(board, key, grade, last) > 0 {
-    is_hard_step(board, key, result, grade)
-  }
+  claim if hard_steps(board, key, grade, last) > 0 { is_hard_step(board, key, result, grade) }
 
   if last <= 0 or is_hard_step(board, key, last, grade) { return last }
   last_hard_step(board, key, grade, last - 1)
@@ -77,7 +78,7 @@ pub proof fn stuck_at_comparison(
 ) {
   require numbers_every_cell(board, clues, key), is_answer(board, clues, key.truffles)
   require 1 <= step <= key.reasons.size, key.reasons[step - 1] is :comparison(_, _)
-  require key.steps.has(step), rules.no_count_helps(board, clues, key, step)
+  require key.steps.has(step), no_count_helps(board, clues, key, step)
   require shows_first_steps(key, marks, given), given < step
   claim single_counts_get_stuck(board, clues, marks, key)
 

@@ -8,14 +8,15 @@ import ./audit/step_checks { is_justified }
 import ./audit/total_checks { is_total_needed }
 import ./board { Board }
 import ./counting { reason_is_true }
-import ./grade_rules { easier_kinds_get_stuck, has_grade }
 import ./grades { Grade }
 import ./proofs/forced_steps { answers_follow_key }
 import ./puzzles { Clues, Key }
-import ./rules {
-  does_as_told, has_one_answer, has_true_reason, is_answer, is_real_if_comparison,
-  last_cells_need_total, needs_no_guess, numbers_every_cell,
+import ./rules/answers { has_one_answer, is_answer }
+import ./rules/sound_keys {
+  does_as_told, has_true_reason, is_real_if_comparison, last_cells_need_total, needs_no_guess,
+  numbers_every_cell,
 }
+import ./rules/true_grades { easier_kinds_get_stuck, has_grade }
 
 // A puzzle that has passed the audit, which is the only way to make one.
 pub type Puzzle {

@@ -1,10 +1,10 @@
 // Lemmas that turn facts about a step's cells into facts about what its counts need.
 import ./board { Board, touching }
 import ./puzzles { Clues, Key, Reason }
-import ./rules {
-  agrees_before, has_truffle, is_open, is_true, open_around, told_by, does_as_told, found_around,
-  has_true_reason, is_answer, is_in_formation, names_given_clues, numbers_every_cell,
-  truffles_around,
+import ./rules/answers { has_truffle, is_answer, truffles_around }
+import ./rules/sound_keys {
+  agrees_before, does_as_told, found_around, has_true_reason, is_in_formation, is_open, is_true,
+  names_given_clues, numbers_every_cell, open_around, told_by,
 }
 
 // If filling a step's cells as its reason says gives exact counts, then the reason was true.

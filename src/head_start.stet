@@ -1,12 +1,12 @@
 // Does a puzzle's opening for the reader.
 import ./any_order { stuck_at_comparison, stuck_at_hard_step }
 import ./audit { Puzzle }
-import ./grade_rules { easier_kinds_get_stuck, is_hard_step, single_counts_get_stuck }
-import ./grades { is_hard }
 import ./puzzles { Key, Mark }
-import ./rules { shows_first_steps }
+import ./rules/reading { stuck_despite_total }
+import ./rules/sound_keys { shows_first_steps }
+import ./rules/true_grades { easier_kinds_get_stuck, is_hard_step, single_counts_get_stuck }
 import ./shortcuts { has_shortcut }
-import ./total_rules { stuck_despite_total }
+import ./step_kinds { is_hard }
 
 // How many of the key's steps to fill in. It's as many as were asked for, unless the reader could
 // then do without the puzzle's skill.

@@ -6,10 +6,11 @@ import ./drawing {
   Area, Position, Room, View, centered_text, content_width, faint_ink, ink, label, margin, number,
   page_width,
 }
-import ./grades { Kind, kind_of_step }
+import ./grades { Kind }
 import ./key_guide
 import ./key_layout { Layout, ListStyle, Style }
 import ./key_sentences { explain, name_of }
+import ./step_kinds { kind_of_step }
 
 const step_color = "#a8431c"
 

@@ -2,7 +2,8 @@
 import ./audit { Puzzle }
 import ./counting { neighbors_hold_hidden_truffles }
 import ./puzzles { Clues, Triple }
-import ./rules { found_in_all, needs, shows_count }
+import ./rules/answers { shows_count }
+import ./rules/sound_keys { found_in_all, needs }
 
 const alphabet = "ABCDEFGHJKLMNPQRSTUVWXYZ"  // Under a count, I and O would look like digits.
 

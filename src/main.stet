@@ -7,7 +7,7 @@ import ./head_start
 import ./key_page
 import ./maker { Ending, Recipe }
 import ./puzzles { Mark }
-import ./rules { shows_first_steps }
+import ./rules/sound_keys { shows_first_steps }
 import ./sheet
 import ./tilings { Scale, Tiling }
 

@@ -3,10 +3,11 @@
 import random { Rng }
 import ./audit { Puzzle }
 import ./board { Board }
-import ./grades { Grade, hard_step_count, min_hard_steps }
+import ./grades { Grade, min_hard_steps }
 import ./puzzles { Clues, Key }
-import ./rules { last_cells_touch_counts }
+import ./rules/sound_keys { last_cells_touch_counts }
 import ./solver
+import ./step_kinds { hard_step_count }
 import ./tilings { Scale, Tiling }
 
 const truffle_percent = 30

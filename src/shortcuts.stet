@@ -6,8 +6,8 @@ import ./audit { Puzzle }
 import ./board { Board }
 import ./grades { Grade, Kind }
 import ./puzzles { Clues, Mark, max_last_cells }
-import ./rules { has_truffle, is_answer, shows_count, truffles_around }
-import ./total_rules {
+import ./rules/answers { has_truffle, is_answer, shows_count, truffles_around }
+import ./rules/reading {
   Move, Side, Turn, Work, found_by, is_fair_turn, is_fair_work, is_given, is_open, is_pencilled_in,
   kind_of, knows, marks_after, needs, open_count, own_count, stuck_despite_total, told_by, touches,
   works,

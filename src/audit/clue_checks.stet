@@ -1,7 +1,8 @@
 // The part of the audit that checks the key's numbering, and that the clues are true of its answer.
 import ../board { Board }
 import ../puzzles { Clues, Key }
-import ../rules { numbers_every_cell, obeys_counts, obeys_total, truffles_around }
+import ../rules/answers { obeys_counts, obeys_total, truffles_around }
+import ../rules/sound_keys { numbers_every_cell }
 
 // Each cell has either a count or a step, and each step has a cell.
 pub fn is_numbered_in_order(board: Board, clues: Clues, key: Key) -> Bool {

@@ -1,9 +1,10 @@
 // The part of the audit that checks that a step deserves to be called a comparison.
 import ../board { Board }
 import ../puzzles { Clues, Key, Triple }
-import ../rules {
-  is_answer, is_in_formation, is_open, is_real_if_comparison, leaves_in_doubt, names_given_clues,
-  no_count_helps, numbers_every_cell, obeys_count, share_open_cell, shows_count, truffles_around,
+import ../rules/answers { is_answer, obeys_count, shows_count, truffles_around }
+import ../rules/sound_keys {
+  is_in_formation, is_open, is_real_if_comparison, leaves_in_doubt, names_given_clues,
+  no_count_helps, numbers_every_cell, share_open_cell,
 }
 
 // Whether the step compares counts that don't overlap, or does so while a single count would help.

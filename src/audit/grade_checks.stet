@@ -1,12 +1,12 @@
 // The part of the audit that checks that a puzzle deserves its grade.
 import ../board { Board }
 import ../counting { bears_out, is_true_if_borne_out }
-import ../grade_rules { has_grade, is_easier, nothing_easier_helps, suits_grade, would_help }
-import ../grades { Grade, Kind, hard_step_count, kind_of_pair, kind_of_step, min_hard_steps }
+import ../grades { Grade, Kind, min_hard_steps }
 import ../puzzles { Clues, Key, Reason }
-import ../rules {
-  is_answer, is_open, names_given_clues, no_count_helps, numbers_every_cell, shows_count,
-}
+import ../rules/answers { is_answer, shows_count }
+import ../rules/sound_keys { is_open, names_given_clues, no_count_helps, numbers_every_cell }
+import ../rules/true_grades { has_grade, is_easier, nothing_easier_helps, suits_grade, would_help }
+import ../step_kinds { hard_step_count, kind_of_pair, kind_of_step }
 import ./comparison_checks { any_count_helps }
 
 pub fn deserves_grade(board: Board, clues: Clues, key: Key, grade: Grade) -> Bool {

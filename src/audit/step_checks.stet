@@ -2,8 +2,9 @@
 import ../board { Board }
 import ../proofs/forced_steps { is_at_extreme, key_has_greatest_lead, lead }
 import ../puzzles { Clues, Key, Reason }
-import ../rules {
-  agrees_before, does_as_told, is_answer, is_in_formation, names_given_clues, needs_no_guess,
+import ../rules/answers { is_answer }
+import ../rules/sound_keys {
+  agrees_before, does_as_told, is_in_formation, names_given_clues, needs_no_guess,
   numbers_every_cell,
 }
 import ./comparison_checks { has_formation }

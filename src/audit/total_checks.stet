@@ -1,8 +1,9 @@
 // The part of the audit that checks the total's step, by trying every way to fill its cells.
 import ../board { Board }
 import ../puzzles { Clues, Key, max_last_cells }
-import ../rules {
-  agrees_before, counts_leave_in_doubt, is_answer, last_cells_need_total, numbers_every_cell,
+import ../rules/answers { is_answer }
+import ../rules/sound_keys {
+  agrees_before, counts_leave_in_doubt, last_cells_need_total, numbers_every_cell,
 }
 import ./clue_checks { has_right_counts, has_right_total }
 

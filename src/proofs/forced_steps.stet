@@ -2,9 +2,8 @@
 import ../audit/step_checks { weight }
 import ../board { Board }
 import ../puzzles { Clues, Key, Reason }
-import ../rules {
-  agrees_before, has_truffle, is_answer, needs_no_guess, numbers_every_cell, truffles_around,
-}
+import ../rules/answers { has_truffle, is_answer, truffles_around }
+import ../rules/sound_keys { agrees_before, needs_no_guess, numbers_every_cell }
 
 // How far one side of the reason is ahead of the other, among the first `limit` cells.
 pub spec fn lead(board: Board, layout: [Bool], reason: Reason, limit: Int) -> Int {

@@ -1,8 +1,9 @@
-// What a grade means, as a reader understands it. Only claims use these.
-import ./board { Board }
-import ./grades { Grade, Kind }
-import ./puzzles { Clues, Key, Mark, Reason }
-import ./rules { does_as_told, has_true_reason, is_open, is_true, shows_count, told_by }
+// What a grade promises, as a reader understands it. Only claims use these.
+import ../board { Board }
+import ../grades { Grade, Kind }
+import ../puzzles { Clues, Key, Mark, Reason }
+import ./answers { shows_count }
+import ./sound_keys { does_as_told, has_true_reason, is_open, is_true, told_by }
 
 // Every open neighbor of one count also touches the other.
 pub spec fn is_within(board: Board, key: Key, step: Int, inner: Int, outer: Int) -> Bool {

@@ -1,4 +1,5 @@
 import ./fixtures { clues_of, grid, third_ahead, two_ahead }
+import ./grades { Grade }
 import ./solver { solve }
 
 fn kinds(board: Board, key: Key) -> List<Kind?> {

@@ -1,10 +1,10 @@
 // What a reader can do with a sheet if they treat its total as one more count, which touches every
 // cell. Only claims use these functions.
-import ./board { Board }
-import ./grade_rules { difficulty, hardest_kind }
-import ./grades { Grade, Kind }
-import ./puzzles { Clues, Mark }
-import ./rules { shows_count }
+import ../board { Board }
+import ../grades { Grade, Kind }
+import ../puzzles { Clues, Mark }
+import ./answers { shows_count }
+import ./true_grades { difficulty, hardest_kind }
 
 // One side of a comparison. To use a count by itself is to compare it with `nothing`, which touches
 // no cell and needs no truffle.
