@@ -2,9 +2,11 @@
 import ./any_order { stuck_at_comparison, stuck_at_hard_step }
 import ./audit { Puzzle }
 import ./puzzles { Key, Mark }
-import ./rules/reading { stuck_despite_total }
+import ./rules/reading { Reader, gets_stuck, progress_from }
 import ./rules/sound_keys { shows_first_steps }
-import ./rules/true_grades { easier_kinds_get_stuck, is_hard_step, single_counts_get_stuck }
+import ./rules/true_grades {
+  easier_kinds_get_stuck, is_hard_step, single_counts_get_stuck, skill_of,
+}
 import ./shortcuts { has_shortcut }
 import ./step_kinds { is_hard }
 
@@ -87,7 +89,8 @@ spec fn is_skilled_step(puzzle: Puzzle, step: Int) -> Bool {
 // A reader who starts from these marks can't get around the skill, in whatever order they work.
 pub spec fn still_needs_skill(puzzle: Puzzle, filled: Map<Int, Mark>) -> Bool {
   if puzzle.clues.total is not none {
-    return stuck_despite_total(puzzle.board, puzzle.clues, puzzle.grade, filled)
+    reader = Reader { lacks: skill_of(puzzle.grade), uses_total: true }
+    return gets_stuck(puzzle.board, puzzle.clues, reader, progress_from(puzzle.clues, filled))
   }
 
   match puzzle.grade {

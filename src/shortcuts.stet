@@ -1,94 +1,101 @@
 // Looks for a short cut: a way for a reader to get down to the last few cells without the puzzle's
 // skill, by treating the total as one more count.
-part proofs/shortcuts
-
 import ./audit { Puzzle }
 import ./board { Board }
-import ./grades { Grade, Kind }
+import ./grades { Kind }
+import ./proofs/arithmetic { works_if_borne_out }
+import ./proofs/dead_ends { is_behind, stuck_behind_dead_end, work_goes_on }
 import ./puzzles { Clues, Mark, max_last_cells }
-import ./rules/answers { has_truffle, is_answer, shows_count, truffles_around }
 import ./rules/reading {
-  Move, Side, Turn, Work, found_by, is_fair_turn, is_fair_work, is_given, is_open, is_pencilled_in,
-  kind_of, knows, marks_after, needs, open_count, own_count, stuck_despite_total, told_by, touches,
-  works,
+  Move, Progress, Reader, Side, after_move, after_moves, agrees_with, can_make, gets_stuck,
+  is_given, is_own, knows, progress_from, touches, would_help,
 }
+import ./rules/true_grades { skill_of }
 
-// One order of work stands for them all, since a move that helps keeps helping as other cells are
-// decided, and gets no harder.
-pub fn has_shortcut(puzzle: Puzzle, start: Map<Int, Mark>) -> Bool {
-  proved require agree_with(puzzle.clues, puzzle.key.truffles, start)
-  claim if result {
-    not stuck_despite_total(puzzle.board, puzzle.clues, puzzle.grade, start)
-  }
+// One order of work stands for them all, as proofs/dead_ends.stet shows.
+pub fn has_shortcut(puzzle: Puzzle, marks: Map<Int, Mark>) -> Bool {
+  spec reader = Reader { lacks: skill_of(puzzle.grade), uses_total: true }
+  spec start = progress_from(puzzle.clues, marks)
+
+  proved require agrees_with(start, puzzle.key.truffles)
+  claim if result { not gets_stuck(puzzle.board, puzzle.clues, reader, start) }
 
   // If there's none from these marks, there's none from just some of them.
   claim if not result {
-    every fewer: Map<Int, Mark> {
-      if are_among(fewer, start) {
-        stuck_despite_total(puzzle.board, puzzle.clues, puzzle.grade, fewer)
-      }
+    every earlier: Progress {
+      if is_behind(earlier, start) { gets_stuck(puzzle.board, puzzle.clues, reader, earlier) }
     }
   }
 
-  var marks = copy start
-  spec var work: List<Turn> = []
-  while count_open(puzzle.clues, marks) > max_last_cells {
-    invariant agree_with(puzzle.clues, puzzle.key.truffles, marks), are_among(start, marks)
-    invariant is_fair_work(puzzle.board, puzzle.clues, puzzle.grade, start, work)
-    invariant identical(marks, marks_after(start, work))
+  var progress = read_sheet(puzzle.clues, marks)
+  spec var moves: List<Move> = []
+  while progress.count(mark => mark is none) > max_last_cells {
+    invariant agrees_with(progress, puzzle.key.truffles), is_behind(start, progress)
+    invariant can_make(puzzle.board, puzzle.clues, reader, start, moves)
+    invariant progress == after_moves(puzzle.board, start, moves)
 
-    move = find_move(puzzle, marks) else {
-      proof every_reader_is_stuck(puzzle, marks)
+    move = find_move(puzzle, progress) else {
+      prove every earlier: Progress {
+        if is_behind(earlier, start) { gets_stuck(puzzle.board, puzzle.clues, reader, earlier) }
+      } by {
+        stuck_behind_dead_end(
+          puzzle.board, puzzle.clues, puzzle.key.truffles, reader, progress, earlier,
+        )
+      }
+
       return false
     }
 
-    after = pencil_in(puzzle, marks, move)
-
-    // `work` is a fair way to these marks, so it's the short cut if the loop ends.
-    proof work_goes_on(puzzle, start, work, Turn { move, marks: after })
-    spec work = work + [Turn { move, marks: after }]
-    marks = after
+    // The reader can make `moves`, so they're the short cut if the loop ends.
+    proof works_if_borne_out(puzzle.board, puzzle.clues, puzzle.key.truffles, progress, move)
+    proof work_goes_on(puzzle.board, puzzle.clues, reader, start, moves, move)
+    spec moves = moves + [move]
+    progress = pencil_in(puzzle.board, progress, move)
   }
 
   true
 }
 
-fn count_open(clues: Clues, marks: Map<Int, Mark>) -> Int {
-  claim result == open_count(clues, marks, clues.counts.size)
+fn read_sheet(clues: Clues, marks: Map<Int, Mark>) -> Progress {
+  claim result == progress_from(clues, marks)
 
-  var open = 0
+  var progress = Progress()
   for cell, count in clues.counts {
-    if count is none and not marks.has(cell) { open += 1 }
+    progress.push(if count is none { marks.get(cell) } else { Mark.cross })
   }
 
-  open
+  progress
 }
 
 // Any move that the reader knows, and that would decide a cell.
-fn find_move(puzzle: Puzzle, marks: Map<Int, Mark>) -> Move? {
+fn find_move(puzzle: Puzzle, progress: Progress) -> Move? {
+  proved require agrees_with(progress, puzzle.key.truffles)
   claim match result {
-    some(move) => is_given(puzzle.clues, move.more)
-      and is_given(puzzle.clues, move.fewer)
-      and would_help(puzzle, marks, move)
-    none => nothing_helps(puzzle, marks)
+    some(move) => is_useful(puzzle, progress, move)
+    none => every move: Move { not is_useful(puzzle, progress, move) }
   }
 
   sides = sides_of(puzzle.clues)
   for at, more in sides {
     invariant every done in sides[..at] {
-      every fewer in sides { not would_help(puzzle, marks, Move { more: done, fewer }) }
+      every fewer in sides { not is_useful(puzzle, progress, Move { more: done, fewer }) }
     }
 
     for other_at, fewer in sides {
       invariant every done in sides[..other_at] {
-        not would_help(puzzle, marks, Move { more, fewer: done })
+        not is_useful(puzzle, progress, Move { more, fewer: done })
       }
 
-      if helps(puzzle, marks, Move { more, fewer }) { return Move { more, fewer } }
+      if helps(puzzle, progress, Move { more, fewer }) { return Move { more, fewer } }
     }
   }
 
   none
+}
+
+spec fn is_useful(puzzle: Puzzle, progress: Progress, move: Move) -> Bool {
+  knows(puzzle.board, Reader { lacks: skill_of(puzzle.grade), uses_total: true }, progress, move)
+    and would_help(puzzle.board, puzzle.clues, progress, move)
 }
 
 fn sides_of(clues: Clues) -> List<Side> {
@@ -104,18 +111,15 @@ fn sides_of(clues: Clues) -> List<Side> {
 }
 
 // A move works just if the answer bears it out, so there's no need to add up what its sides need.
-fn helps(puzzle: Puzzle, marks: Map<Int, Mark>, move: Move) -> Bool {
-  claim result == would_help(puzzle, marks, move)
+fn helps(puzzle: Puzzle, progress: Progress, move: Move) -> Bool {
+  proved require agrees_with(progress, puzzle.key.truffles)
+  proved require is_given(puzzle.clues, move.more) and is_given(puzzle.clues, move.fewer)
+  claim result == is_useful(puzzle, progress, move)
 
-  proof none_is_own(
-    puzzle.board, puzzle.clues, marks, move.more, move.fewer, puzzle.clues.counts.size,
-  )
-  proof none_is_own(
-    puzzle.board, puzzle.clues, marks, move.fewer, move.more, puzzle.clues.counts.size,
-  )
-  truffles = own_cells(puzzle, marks, move.more, move.fewer)
+  proof works_if_borne_out(puzzle.board, puzzle.clues, puzzle.key.truffles, progress, move)
+  truffles = own_cells(puzzle.board, progress, move.more, move.fewer)
   if not truffles.all(cell => puzzle.key.truffles[cell]) { return false }
-  empty = own_cells(puzzle, marks, move.fewer, move.more)
+  empty = own_cells(puzzle.board, progress, move.fewer, move.more)
   if empty.any(cell => puzzle.key.truffles[cell]) { return false }
 
   kind: Kind = if move.more is :nothing or move.fewer is :nothing {
@@ -130,36 +134,33 @@ fn helps(puzzle: Puzzle, marks: Map<Int, Mark>, move: Move) -> Bool {
   truffles.size + empty.size > 0 and kind.is_easier_than(skill)
 }
 
-fn pencil_in(puzzle: Puzzle, marks: Map<Int, Mark>, move: Move) -> Map<Int, Mark> {
-  claim is_pencilled_in(puzzle.board, puzzle.clues, marks, move, result)
+fn pencil_in(board: Board, progress: Progress, move: Move) -> Progress {
+  proved require progress.size == board.cells.size
+  claim result == after_move(board, progress, move)
 
-  var after = copy marks
-  fill(edit after, own_cells(puzzle, marks, move.more, move.fewer), :truffle)
-  fill(edit after, own_cells(puzzle, marks, move.fewer, move.more), :cross)
+  var after = copy progress
+  fill(edit after, own_cells(board, progress, move.more, move.fewer), :truffle)
+  fill(edit after, own_cells(board, progress, move.fewer, move.more), :cross)
   after
 }
 
-fn fill(edit marks: Map<Int, Mark>, cells: [Int], mark: Mark) {
-  claim every cell: Int {
-    marks.get(cell) == if cells.has(cell) { mark } else { (old marks).get(cell) }
+fn fill(edit progress: Progress, cells: [Int], mark: Mark) {
+  claim progress.size == (old progress).size and every cell in 0..progress.size {
+    progress[cell] == if cells.has(cell) { mark } else { (old progress)[cell] }
   }
 
-  for cell in cells { marks[cell] = mark }
+  for cell in cells { progress[cell] = mark }
 }
 
 // The open cells that one side touches and the other doesn't.
-fn own_cells(puzzle: Puzzle, marks: Map<Int, Mark>, side: Side, other: Side) -> List<Int> {
+fn own_cells(board: Board, progress: Progress, side: Side, other: Side) -> List<Int> {
+  proved require progress.size == board.cells.size
   claim every cell: Int {
-    result.has(cell)
-      == (is_open(puzzle.clues, marks, cell)
-        and touches(puzzle.board, side, cell)
-        and not touches(puzzle.board, other, cell))
+    result.has(cell) == is_own(board, progress, side, other, cell)
   }
 
-  theirs = reach(puzzle.board, other)
-  reach(puzzle.board, side).filter(
-    cell => puzzle.clues.counts[cell] is none and not marks.has(cell) and not theirs.has(cell)
-  )
+  theirs = reach(board, other)
+  reach(board, side).filter(cell => progress[cell] is none and not theirs.has(cell))
 }
 
 fn reach(board: Board, side: Side) -> List<Int> {
@@ -168,25 +169,8 @@ fn reach(board: Board, side: Side) -> List<Int> {
   }
 
   match side {
+    :nothing => []
     :count(cell) => board.neighbors[cell]
     :total => List.filled_by(board.size(), cell => cell)
-    :nothing => []
-  }
-}
-
-// The marks are only in cells with no count, and each is true of the answer.
-pub spec fn agree_with(clues: Clues, answer: [Bool], marks: Map<Int, Mark>) -> Bool {
-  every cell: Int {
-    if marks.get(cell) is some(mark) {
-      0 <= cell < answer.size
-        and not shows_count(clues, cell)
-        and (mark is :truffle) == has_truffle(answer, cell)
-    }
-  }
-}
-
-pub spec fn are_among(marks: Map<Int, Mark>, others: Map<Int, Mark>) -> Bool {
-  every cell: Int {
-    if marks.has(cell) { others.get(cell) == marks.get(cell) }
   }
 }

@@ -1,106 +1,102 @@
-// What a reader can do with a sheet if they treat its total as one more count, which touches every
-// cell. Only claims use these functions.
+// How a reader works on a sheet. Only claims use these.
+//
+// At any moment, a reader has made some *progress*, and goes on by making a *move*.
 import ../board { Board }
-import ../grades { Grade, Kind }
+import ../grades { Kind }
 import ../puzzles { Clues, Mark }
-import ./answers { shows_count }
-import ./true_grades { difficulty, hardest_kind }
+import ./answers { has_truffle, shows_count }
+
+// What a reader knows of each cell, or none if it's still *open*. A cell that shows a count is
+// known to be empty from the start.
+pub type Progress = List<Mark?>
+
+// Where a reader begins, on a sheet that has these marks.
+pub spec fn progress_from(clues: Clues, marks: Map<Int, Mark>) -> Progress {
+  range_list(0, clues.counts.size)
+    .map(cell => if shows_count(clues, cell) { some(Mark.cross) } else { marks.get(cell) })
+}
+
+pub spec fn is_open(progress: Progress, cell: Int) -> Bool {
+  0 <= cell < progress.size and progress[cell] is none
+}
+
+pub spec fn open_count(progress: Progress) -> Int { progress.count(mark => mark is none) }
+
+// All that the reader knows is true of the layout.
+pub spec fn agrees_with(progress: Progress, layout: [Bool]) -> Bool {
+  layout.size == progress.size and every cell in 0..progress.size {
+    if progress[cell] is some(mark) { (mark is :truffle) == has_truffle(layout, cell) }
+  }
+}
 
 // One side of a comparison. To use a count by itself is to compare it with `nothing`, which touches
-// no cell and needs no truffle.
-pub type Side = count(Int) | total | nothing
+// no cell and needs no truffle. The total acts as one more count, which touches every cell.
+pub type Side = nothing | count(Int) | total
 
-// A step of the reader's own, which needn't be in the key. As in any comparison, the open cells
-// that only `more` touches hold truffles, and those that only `fewer` touches are empty.
+// A comparison. The open cells that only `more` touches hold truffles, and those that only `fewer`
+// touches are empty.
 pub data Move { more: Side, fewer: Side }
-
-// A move, and all the marks that are on the sheet once it's made.
-pub data Turn { move: Move, marks: Map<Int, Mark> }
-
-// Unlike a plain list, this may have any number of turns.
-pub spec data Work { turns: List<Turn> }
 
 pub spec fn is_given(clues: Clues, side: Side) -> Bool {
   match side {
-    :count(cell) => shows_count(clues, cell)
-    :total => clues.total is not none
     :nothing => true
+    :count(count) => shows_count(clues, count)
+    :total => clues.total is not none
   }
 }
 
+// Testing the cell's range lets proofs use this on their own lists, whose size has no limit.
 pub spec fn touches(board: Board, side: Side, cell: Int) -> Bool {
   match side {
-    :count(count) => board.are_neighbors(count, cell)
-    :total => true
     :nothing => false
+    :count(count) => 0 <= cell < board.cells.size and board.are_neighbors(count, cell)
+    :total => true
   }
 }
 
-pub spec fn is_open(clues: Clues, marks: Map<Int, Mark>, cell: Int) -> Bool {
-  0 <= cell < clues.counts.size and not shows_count(clues, cell) and not marks.has(cell)
+// The cell is open, and one side touches it but the other doesn't.
+pub spec fn is_own(board: Board, progress: Progress, side: Side, other: Side, cell: Int) -> Bool {
+  is_open(progress, cell) and touches(board, side, cell) and not touches(board, other, cell)
 }
 
-// Counts the open cells among the first `limit`.
-pub spec fn open_count(clues: Clues, marks: Map<Int, Mark>, limit: Int) -> Int {
-  if limit <= 0 { return 0 }
-  open_count(clues, marks, limit - 1) + Int(is_open(clues, marks, limit - 1))
-}
-
-// Counts those that one side touches and the other doesn't.
+// Counts those, among the first `limit` cells.
 pub spec fn own_count(
   board: Board,
-  clues: Clues,
-  marks: Map<Int, Mark>,
+  progress: Progress,
   side: Side,
   other: Side,
   limit: Int,
 ) -> Int {
   if limit <= 0 { return 0 }
-  cell = limit - 1
-  is_counted =
-    is_open(clues, marks, cell) and touches(board, side, cell) and not touches(board, other, cell)
-  own_count(board, clues, marks, side, other, cell) + Int(is_counted)
+  is_counted = is_own(board, progress, side, other, limit - 1)
+  own_count(board, progress, side, other, limit - 1) + Int(is_counted)
 }
 
-// Counts the marked truffles that a side touches, among the first `limit` cells.
-pub spec fn found_by(board: Board, marks: Map<Int, Mark>, side: Side, limit: Int) -> Int {
+// Counts the truffles that have been found for a side, among the first `limit` cells.
+pub spec fn found_for(board: Board, progress: Progress, side: Side, limit: Int) -> Int {
   if limit <= 0 { return 0 }
-  is_counted = marks.get(limit - 1) is some(:truffle) and touches(board, side, limit - 1)
-  found_by(board, marks, side, limit - 1) + Int(is_counted)
+  is_counted = progress.get(limit - 1) is some(some(:truffle)) and touches(board, side, limit - 1)
+  found_for(board, progress, side, limit - 1) + Int(is_counted)
 }
 
-pub spec fn needs(board: Board, clues: Clues, marks: Map<Int, Mark>, side: Side) -> Int {
+// What a side *needs*: the number that it shows, less the truffles that have been found for it.
+pub spec fn needs(board: Board, clues: Clues, progress: Progress, side: Side) -> Int {
   shown = match side {
-    :count(cell) => if shows_count(clues, cell) { clues.counts[cell] else 0 } else { 0 }
-    :total => clues.total else 0
     :nothing => 0
+    :count(count) => if shows_count(clues, count) { clues.counts[count] else 0 } else { 0 }
+    :total => clues.total else 0
   }
 
-  shown - found_by(board, marks, side, clues.counts.size)
+  shown - found_for(board, progress, side, progress.size)
 }
 
-// One side needs more than the other by exactly the number of open cells that only it touches.
-pub spec fn works(board: Board, clues: Clues, marks: Map<Int, Mark>, move: Move) -> Bool {
+// The sheet has both sides, and one needs more than the other by exactly the number of open cells
+// that only it touches.
+pub spec fn works(board: Board, clues: Clues, progress: Progress, move: Move) -> Bool {
   is_given(clues, move.more)
     and is_given(clues, move.fewer)
-    and needs(board, clues, marks, move.more) - needs(board, clues, marks, move.fewer)
-      == own_count(board, clues, marks, move.more, move.fewer, clues.counts.size)
-}
-
-// The total alone is a single step. It touches every cell, so any comparison with it is nested.
-pub spec fn kind_of(board: Board, clues: Clues, marks: Map<Int, Mark>, move: Move) -> Kind {
-  if move.more is :nothing or move.fewer is :nothing { return :single }
-  is_nested = own_count(board, clues, marks, move.more, move.fewer, clues.counts.size) == 0
-    or own_count(board, clues, marks, move.fewer, move.more, clues.counts.size) == 0
-  if is_nested { :nested } else { :crossing }
-}
-
-// The reader knows the kinds that are easier than the grade's hardest, or with no grade, singles.
-pub spec fn knows(grade: Grade?, kind: Kind) -> Bool {
-  match grade {
-    some(printed) => difficulty(kind) < difficulty(hardest_kind(printed))
-    none => kind is :single
-  }
+    and needs(board, clues, progress, move.more) - needs(board, clues, progress, move.fewer)
+      == own_count(board, progress, move.more, move.fewer, progress.size)
 }
 
 // What a move says to put in an open cell, or none if it says nothing of that cell.
@@ -110,60 +106,86 @@ pub spec fn told_by(board: Board, move: Move, cell: Int) -> Mark? {
   if is_by_more { Mark.truffle } else { Mark.cross }
 }
 
-// The reader knows the move, it works, and they add just the marks that it calls for.
-pub spec fn is_fair_turn(
-  board: Board,
-  clues: Clues,
-  grade: Grade?,
-  before: Map<Int, Mark>,
-  turn: Turn,
-) -> Bool {
-  knows(grade, kind_of(board, clues, before, turn.move))
-    and works(board, clues, before, turn.move)
-    and is_pencilled_in(board, clues, before, turn.move, turn.marks)
+pub spec fn after_move(board: Board, progress: Progress, move: Move) -> Progress {
+  range_list(0, progress.size)
+    .map(cell => if is_open(progress, cell) { told_by(board, move, cell) } else { progress[cell] })
 }
 
-pub spec fn is_pencilled_in(
-  board: Board,
-  clues: Clues,
-  before: Map<Int, Mark>,
-  move: Move,
-  after: Map<Int, Mark>,
-) -> Bool {
-  every cell: Int {
-    after.get(cell)
-      == if is_open(clues, before, cell) { told_by(board, move, cell) } else { before.get(cell) }
+// The move works, and would decide a cell.
+pub spec fn would_help(board: Board, clues: Clues, progress: Progress, move: Move) -> Bool {
+  works(board, clues, progress, move) and any cell in 0..progress.size {
+    is_open(progress, cell) and told_by(board, move, cell) is not none
   }
 }
 
-pub spec fn marks_after(start: Map<Int, Mark>, work: [Turn]) -> Map<Int, Mark> {
-  if work.size == 0 { start } else { work[work.size - 1].marks }
+// Every open cell of one side also touches the other.
+pub spec fn is_within(board: Board, progress: Progress, inner: Side, outer: Side) -> Bool {
+  every cell in 0..progress.size { not is_own(board, progress, inner, outer, cell) }
 }
 
-// Any number of turns, in any order, that begin from the marks of a head start.
-pub spec fn is_fair_work(
+// The total touches every cell, so any comparison of it with a count is nested.
+pub spec fn kind_of(board: Board, progress: Progress, move: Move) -> Kind {
+  if move.more is :nothing or move.fewer is :nothing { return :single }
+  is_nested = is_within(board, progress, move.more, move.fewer)
+    or is_within(board, progress, move.fewer, move.more)
+  if is_nested { :nested } else { :crossing }
+}
+
+pub spec fn difficulty(kind: Kind) -> Int {
+  match kind {
+    :single => 1
+    :nested => 2
+    :crossing => 3
+    :triple => 4
+  }
+}
+
+// A reader who knows just the kinds of step that are easier than `lacks`.
+pub data Reader { lacks: Kind, uses_total: Bool }
+
+pub spec fn knows(board: Board, reader: Reader, progress: Progress, move: Move) -> Bool {
+  difficulty(kind_of(board, progress, move)) < difficulty(reader.lacks)
+    and (reader.uses_total or (move.more is not :total and move.fewer is not :total))
+}
+
+// No move that the reader knows would decide a cell anywhere on the board.
+pub spec fn nothing_helps(board: Board, clues: Clues, reader: Reader, progress: Progress) -> Bool {
+  every move: Move {
+    if knows(board, reader, progress, move) { not would_help(board, clues, progress, move) }
+  }
+}
+
+// A reader's moves, in any order. Unlike a plain list, this may have any number of them.
+pub spec data Work { moves: List<Move> }
+
+pub spec fn after_moves(board: Board, start: Progress, moves: [Move]) -> Progress {
+  claim result.size == start.size
+
+  if moves.size == 0 { return start }
+  after_move(board, after_moves(board, start, moves[..moves.size - 1]), moves[moves.size - 1])
+}
+
+// The reader knows each move, and it works when they get to it.
+pub spec fn can_make(
   board: Board,
   clues: Clues,
-  grade: Grade?,
-  start: Map<Int, Mark>,
-  work: [Turn],
+  reader: Reader,
+  start: Progress,
+  moves: [Move],
 ) -> Bool {
-  if work.size == 0 { return true }
-  earlier = work[..work.size - 1]
-  is_fair_work(board, clues, grade, start, earlier)
-    and is_fair_turn(board, clues, grade, marks_after(start, earlier), work[work.size - 1])
+  if moves.size == 0 { return true }
+  (earlier, last) = (moves[..moves.size - 1], moves[moves.size - 1])
+  progress = after_moves(board, start, earlier)
+  can_make(board, clues, reader, start, earlier)
+    and knows(board, reader, progress, last)
+    and works(board, clues, progress, last)
 }
 
 // Whatever the reader does, more than six cells stay open.
-pub spec fn stuck_despite_total(
-  board: Board,
-  clues: Clues,
-  grade: Grade?,
-  start: Map<Int, Mark>,
-) -> Bool {
+pub spec fn gets_stuck(board: Board, clues: Clues, reader: Reader, start: Progress) -> Bool {
   every work: Work {
-    if is_fair_work(board, clues, grade, start, work.turns) {
-      open_count(clues, marks_after(start, work.turns), clues.counts.size) > 6
+    if can_make(board, clues, reader, start, work.moves) {
+      open_count(after_moves(board, start, work.moves)) > 6
     }
   }
 }

@@ -3,6 +3,7 @@ import ../board { Board }
 import ../grades { Grade, Kind }
 import ../puzzles { Clues, Key, Mark, Reason }
 import ./answers { shows_count }
+import ./reading { difficulty }
 import ./sound_keys { does_as_told, has_true_reason, is_open, is_true, told_by }
 
 // Every open neighbor of one count also touches the other.
@@ -29,21 +30,17 @@ pub spec fn kind_of(board: Board, key: Key, step: Int, reason: Reason) -> Kind? 
   }
 }
 
-pub spec fn difficulty(kind: Kind) -> Int {
-  match kind {
-    :single => 1
-    :nested => 2
-    :crossing => 3
-    :triple => 4
-  }
-}
-
 pub spec fn hardest_kind(grade: Grade) -> Kind {
   match grade {
     :gentle => :nested
     :tricky => :crossing
     :fiendish => :triple
   }
+}
+
+// The kind of step that a reader can't do without. With no grade, that's any comparison.
+pub spec fn skill_of(grade: Grade?) -> Kind {
+  if grade is some(printed) { hardest_kind(printed) } else { :nested }
 }
 
 pub spec fn is_easier(board: Board, key: Key, step: Int, reason: Reason, than: Kind) -> Bool {
