@@ -1,15 +1,14 @@
 // The last check of a puzzle before it's printed, and all that it promises. The checks themselves
 // are in audit/, and share no reasoning with the solver.
-import ./any_order { grade_is_true }
 import ./audit/clue_checks { has_right_counts, has_right_total, is_numbered_in_order }
 import ./audit/comparison_checks { is_needless_comparison }
 import ./audit/grade_checks { deserves_grade }
 import ./audit/step_checks { is_justified }
 import ./audit/total_checks { is_total_needed }
 import ./board { Board }
-import ./counting { reason_is_true }
 import ./grades { Grade }
 import ./proofs/forced_steps { answers_follow_key }
+import ./proofs/skilled_steps { grade_is_true }
 import ./puzzles { Clues, Key }
 import ./rules/answers { has_one_answer, is_answer }
 import ./rules/sound_keys {
@@ -90,7 +89,6 @@ pub fn approve(
 
     if not is_justified(board, clues, key, step) { fail Flaw.unjustified_step }
     if is_needless_comparison(board, clues, key, step) { fail Flaw.needless_comparison }
-    proof reason_is_true(board, clues, key, step)
   }
 
   if clues.total is not none and not is_total_needed(board, clues, key) { fail Flaw.needless_total }

@@ -1,11 +1,10 @@
 // Does a puzzle's opening for the reader.
-import ./any_order { stuck_at_comparison, stuck_at_hard_step }
 import ./audit { Puzzle }
+import ./proofs/skilled_steps { stuck_at_comparison, stuck_at_hard_step }
 import ./puzzles { Key, Mark }
-import ./rules/reading { Reader, gets_stuck, progress_from }
 import ./rules/sound_keys { shows_first_steps }
 import ./rules/true_grades {
-  easier_kinds_get_stuck, is_hard_step, single_counts_get_stuck, skill_of,
+  easier_kinds_get_stuck, is_hard_step, single_counts_get_stuck, stuck_despite_total,
 }
 import ./shortcuts { has_shortcut }
 import ./step_kinds { is_hard }
@@ -89,8 +88,7 @@ spec fn is_skilled_step(puzzle: Puzzle, step: Int) -> Bool {
 // A reader who starts from these marks can't get around the skill, in whatever order they work.
 pub spec fn still_needs_skill(puzzle: Puzzle, filled: Map<Int, Mark>) -> Bool {
   if puzzle.clues.total is not none {
-    reader = Reader { lacks: skill_of(puzzle.grade), uses_total: true }
-    return gets_stuck(puzzle.board, puzzle.clues, reader, progress_from(puzzle.clues, filled))
+    return stuck_despite_total(puzzle.board, puzzle.clues, filled, puzzle.grade)
   }
 
   match puzzle.grade {

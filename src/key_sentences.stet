@@ -1,9 +1,9 @@
 // Puts the key's steps in words, and gives the counts the names that those words use.
 import ./audit { Puzzle }
-import ./counting { neighbors_hold_hidden_truffles }
+import ./proofs/arithmetic { neighbors_hold_hidden_truffles }
 import ./puzzles { Clues, Triple }
 import ./rules/answers { shows_count }
-import ./rules/sound_keys { found_in_all, needs }
+import ./rules/reading { needs, progress_before }
 
 const alphabet = "ABCDEFGHJKLMNPQRSTUVWXYZ"  // Under a count, I and O would look like digits.
 
@@ -44,7 +44,7 @@ pub fn explain(puzzle: Puzzle, step: Int) -> Text {
 // The truffles around a count that haven't been found before this step.
 fn still_needed(puzzle: Puzzle, cell: Int, step: Int) -> Int {
   proved require shows_count(puzzle.clues, cell)
-  claim result == needs(puzzle.board, puzzle.clues, puzzle.key, step, cell)
+  claim result == needs(puzzle.board, puzzle.clues, progress_before(puzzle.key, step), :count(cell))
 
   proof neighbors_hold_hidden_truffles(
     puzzle.board, puzzle.key, step, cell, puzzle.board.cells.size,
@@ -56,15 +56,16 @@ fn still_needed(puzzle: Puzzle, cell: Int, step: Int) -> Int {
 
 // The truffles on the whole board that haven't been found before this step.
 fn still_buried(puzzle: Puzzle, step: Int) -> Int {
-  claim if puzzle.clues.total is some(total) {
-    result == total - found_in_all(puzzle.key, step, puzzle.board.cells.size)
+  spec progress = progress_before(puzzle.key, step)
+  claim if puzzle.clues.total is not none {
+    result == needs(puzzle.board, puzzle.clues, progress, :total)
   }
 
   var count = 0
   for cell, is_truffle in puzzle.key.truffles {
     invariant count
       == puzzle.key.truffles[..cell].count(is_buried => is_buried)
-        - found_in_all(puzzle.key, step, cell)
+        - progress[..cell].count(mark => mark is some(:truffle))
 
     if is_truffle and puzzle.key.steps[cell] >= step { count += 1 }
   }

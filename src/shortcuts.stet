@@ -98,8 +98,11 @@ spec fn is_useful(puzzle: Puzzle, progress: Progress, move: Move) -> Bool {
     and would_help(puzzle.board, puzzle.clues, progress, move)
 }
 
+// No reader who lacks a skill knows the triple, so there are no pairs.
 fn sides_of(clues: Clues) -> List<Side> {
-  claim every side: Side { result.has(side) == is_given(clues, side) }
+  claim every side: Side {
+    result.has(side) == (is_given(clues, side) and side is not :pair(_, _))
+  }
 
   var sides: List<Side> = [:nothing]
   if clues.total is not none { sides.push(:total) }
@@ -113,7 +116,8 @@ fn sides_of(clues: Clues) -> List<Side> {
 // A move works just if the answer bears it out, so there's no need to add up what its sides need.
 fn helps(puzzle: Puzzle, progress: Progress, move: Move) -> Bool {
   proved require agrees_with(progress, puzzle.key.truffles)
-  proved require is_given(puzzle.clues, move.more) and is_given(puzzle.clues, move.fewer)
+  proved require is_given(puzzle.clues, move.more) and move.more is not :pair(_, _)
+  proved require is_given(puzzle.clues, move.fewer) and move.fewer is not :pair(_, _)
   claim result == is_useful(puzzle, progress, move)
 
   proof works_if_borne_out(puzzle.board, puzzle.clues, puzzle.key.truffles, progress, move)
@@ -164,13 +168,12 @@ fn own_cells(board: Board, progress: Progress, side: Side, other: Side) -> List<
 }
 
 fn reach(board: Board, side: Side) -> List<Int> {
-  claim every cell: Int {
-    result.has(cell) == (0 <= cell < board.cells.size and touches(board, side, cell))
-  }
+  claim every cell: Int { result.has(cell) == touches(board, side, cell) }
 
   match side {
     :nothing => []
     :count(cell) => board.neighbors[cell]
+    :pair(first, second) => board.neighbors[first] + board.neighbors[second]
     :total => List.filled_by(board.size(), cell => cell)
   }
 }

@@ -2,12 +2,11 @@
 import ./board { Board }
 import ./grades { Grade, Kind }
 import ./puzzles { Key, max_last_cells }
-import ./rules/true_grades { hard_steps, is_within, kind_of }
+import ./rules/reading { Move, is_within, kind_of, progress_before }
+import ./rules/true_grades { hard_steps, kind_at }
 
 pub fn kind_of_step(board: Board, key: Key, step: Int) -> Kind? {
-  claim if key.steps.size == board.cells.size {
-    result == kind_of(board, key, step, key.reasons[step - 1])
-  }
+  claim if key.steps.size == board.cells.size { result == kind_at(board, key, step) }
 
   match key.reasons[step - 1] {
     :satisfied(_) | :crowded(_) => :single
@@ -20,7 +19,10 @@ pub fn kind_of_step(board: Board, key: Key, step: Int) -> Kind? {
 // The kind of step that it would be to compare these two counts.
 pub fn kind_of_pair(board: Board, key: Key, step: Int, one: Int, other: Int) -> Kind {
   claim if key.steps.size == board.cells.size {
-    kind_of(board, key, step, :comparison(one, other)) == result
+    result == kind_of(board, progress_before(key, step), Move {
+      more: :count(one),
+      fewer: :count(other),
+    })
   }
 
   is_nested = lies_within(board, key, step, one, other) or lies_within(board, key, step, other, one)
@@ -29,7 +31,7 @@ pub fn kind_of_pair(board: Board, key: Key, step: Int, one: Int, other: Int) -> 
 
 fn lies_within(board: Board, key: Key, step: Int, inner: Int, outer: Int) -> Bool {
   claim if key.steps.size == board.cells.size {
-    result == is_within(board, key, step, inner, outer)
+    result == is_within(board, progress_before(key, step), :count(inner), :count(outer))
   }
 
   board.neighbors[inner].all(near => key.steps[near] < step or board.neighbors[outer].has(near))

@@ -2,15 +2,15 @@
 import ../board { Board }
 import ../puzzles { Clues, Key, Triple }
 import ../rules/answers { is_answer, obeys_count, shows_count, truffles_around }
+import ../rules/reading { is_in_formation, is_open, move_for, progress_before, share_open_cell }
 import ../rules/sound_keys {
-  is_in_formation, is_open, is_real_if_comparison, leaves_in_doubt, names_given_clues,
-  no_count_helps, numbers_every_cell, share_open_cell,
+  has_true_reason, is_real_if_comparison, leaves_in_doubt, no_count_helps, numbers_every_cell,
 }
 
 // Whether the step compares counts that don't overlap, or does so while a single count would help.
 pub fn is_needless_comparison(board: Board, clues: Clues, key: Key, step: Int) -> Bool {
   proved require numbers_every_cell(board, clues, key) and is_answer(board, clues, key.truffles)
-  proved require 1 <= step <= key.reasons.size and names_given_clues(clues, key.reasons[step - 1])
+  proved require 1 <= step <= key.reasons.size and has_true_reason(board, clues, key, step)
   claim if not result { is_real_if_comparison(board, clues, key, step) }
 
   :comparison(more, fewer) = key.reasons[step - 1] else return false
@@ -21,7 +21,9 @@ pub fn is_needless_comparison(board: Board, clues: Clues, key: Key, step: Int) -
 
 pub fn has_formation(board: Board, key: Key, step: Int, triple: Triple) -> Bool {
   proved require key.steps.size == board.cells.size
-  claim result == is_in_formation(board, key, step, triple)
+  claim result
+    == (move_for(:triple(triple)) is some(move)
+      and is_in_formation(board, progress_before(key, step), move))
 
   not overlap(board, key, step, triple.first, triple.second)
     and overlap(board, key, step, triple.third, triple.first)
@@ -30,7 +32,7 @@ pub fn has_formation(board: Board, key: Key, step: Int, triple: Triple) -> Bool 
 
 fn overlap(board: Board, key: Key, step: Int, one: Int, other: Int) -> Bool {
   proved require key.steps.size == board.cells.size
-  claim result == share_open_cell(board, key, step, one, other)
+  claim result == share_open_cell(board, progress_before(key, step), one, other)
 
   board.neighbors[one].any(near => key.steps[near] >= step and board.are_neighbors(other, near))
 }
@@ -46,7 +48,7 @@ pub fn any_count_helps(board: Board, clues: Clues, key: Key, step: Int) -> Bool 
 
   prove every count in 0..clues.counts.size {
     every cell in 0..key.steps.size {
-      if shows_count(clues, count) and is_open(key, step, cell) {
+      if shows_count(clues, count) and is_open(progress_before(key, step), cell) {
         leaves_in_doubt(board, clues, key, step, count, cell)
       }
     }
@@ -80,7 +82,7 @@ proof fn cell_stays_in_doubt(
   cell: Int,
 ) {
   require numbers_every_cell(board, clues, key), obeys_count(board, clues, key.truffles, count)
-  require step >= 1, shows_count(clues, count), is_open(key, step, cell)
+  require step >= 1, shows_count(clues, count), is_open(progress_before(key, step), cell)
   require not helps_alone(board, key, step, count)
   claim leaves_in_doubt(board, clues, key, step, count, cell)
 

@@ -1,11 +1,13 @@
 // The part of the audit that checks that a puzzle deserves its grade.
 import ../board { Board }
-import ../counting { bears_out, is_true_if_borne_out }
 import ../grades { Grade, Kind, min_hard_steps }
-import ../puzzles { Clues, Key, Reason }
+import ../proofs/arithmetic { works_if_borne_out }
+import ../proofs/lone_counts { singles_are_no_help }
+import ../puzzles { Clues, Key }
 import ../rules/answers { is_answer, shows_count }
-import ../rules/sound_keys { is_open, names_given_clues, no_count_helps, numbers_every_cell }
-import ../rules/true_grades { has_grade, is_easier, nothing_easier_helps, suits_grade, would_help }
+import ../rules/reading { Move, Reader, knows, progress_before, would_help }
+import ../rules/sound_keys { numbers_every_cell }
+import ../rules/true_grades { has_grade, nothing_easier_helps, suits_grade }
 import ../step_kinds { hard_step_count, kind_of_pair, kind_of_step }
 import ./comparison_checks { any_count_helps }
 
@@ -36,79 +38,29 @@ fn easier_kind_helps(board: Board, clues: Clues, key: Key, step: Int, kind: Kind
     return true
   }
 
-  prove every reason: Reason {
-    if is_easier(board, key, step, reason, kind) { not would_help(board, clues, key, step, reason) }
-  } by {
-    reason_is_no_help(board, clues, key, step, kind, reason)
-  }
-
+  proof singles_are_no_help(board, clues, key, step)
   false
 }
 
-pub proof fn reason_is_no_help(
-  board: Board,
-  clues: Clues,
-  key: Key,
-  step: Int,
-  kind: Kind,
-  reason: Reason,
-) {
-  require numbers_every_cell(board, clues, key), is_answer(board, clues, key.truffles)
-  require no_count_helps(board, clues, key, step)
-  require every more in 0..board.cells.size {
-    has_no_easier_pair(board, clues, key, step, kind, more, board.cells.size)
-  }
-
-  claim if is_easier(board, key, step, reason, kind) {
-    not would_help(board, clues, key, step, reason)
-  }
-
-  if is_easier(board, key, step, reason, kind) and names_given_clues(clues, reason) {
-    is_true_if_borne_out(board, clues, key, step, reason, key.truffles)
-  }
-}
-
-spec fn is_helpful_pair(board: Board, key: Key, step: Int, more: Int, fewer: Int) -> Bool {
-  bears_out(board, key, step, :comparison(more, fewer), key.truffles, board.cells.size)
-    and any cell in 0..key.steps.size {
-      is_open(key, step, cell)
-        and board.are_neighbors(more, cell) != board.are_neighbors(fewer, cell)
-    }
-}
-
-spec fn has_no_easier_pair(
-  board: Board,
-  clues: Clues,
-  key: Key,
-  step: Int,
-  kind: Kind,
-  more: Int,
-  limit: Int,
-) -> Bool {
-  every fewer in 0..limit {
-    if shows_count(clues, more)
-        and shows_count(clues, fewer)
-        and is_helpful_pair(board, key, step, more, fewer) {
-      not is_easier(board, key, step, :comparison(more, fewer), kind)
-    }
-  }
-}
-
 fn easier_pair_helps(board: Board, clues: Clues, key: Key, step: Int, kind: Kind) -> Bool {
-  proved require numbers_every_cell(board, clues, key)
+  proved require numbers_every_cell(board, clues, key) and is_answer(board, clues, key.truffles)
   claim if not result {
     every more in 0..board.cells.size {
-      has_no_easier_pair(board, clues, key, step, kind, more, board.cells.size)
+      every fewer in 0..board.cells.size {
+        not is_easier_help(board, clues, key, step, kind, more, fewer)
+      }
     }
   }
 
   for more in 0..board.size() {
     if clues.counts[more] is none { continue }
     for fewer in 0..board.size() {
-      invariant has_no_easier_pair(board, clues, key, step, kind, more, fewer)
+      invariant every done in 0..fewer {
+        not is_easier_help(board, clues, key, step, kind, more, done)
+      }
 
       if clues.counts[fewer] is not none
-          and pair_helps(board, key, step, more, fewer)
+          and pair_helps(board, clues, key, step, more, fewer)
           and kind_of_pair(board, key, step, more, fewer).is_easier_than(kind) {
         return true
       }
@@ -118,12 +70,31 @@ fn easier_pair_helps(board: Board, clues: Clues, key: Key, step: Int, kind: Kind
   false
 }
 
+spec fn is_easier_help(
+  board: Board,
+  clues: Clues,
+  key: Key,
+  step: Int,
+  kind: Kind,
+  more: Int,
+  fewer: Int,
+) -> Bool {
+  (progress, move) = (progress_before(key, step), Move { more: :count(more), fewer: :count(fewer) })
+  knows(board, Reader { lacks: kind, uses_total: false }, progress, move)
+    and would_help(board, clues, progress, move)
+}
+
 // Comparing two counts helps if they have open cells that they don't share, and those of `more`
 // turn out to hold truffles, and those of `fewer` to be empty.
-fn pair_helps(board: Board, key: Key, step: Int, more: Int, fewer: Int) -> Bool {
-  proved require key.steps.size == board.cells.size and key.truffles.size == board.cells.size
-  claim if not result { not is_helpful_pair(board, key, step, more, fewer) }
+fn pair_helps(board: Board, clues: Clues, key: Key, step: Int, more: Int, fewer: Int) -> Bool {
+  spec progress = progress_before(key, step)
+  spec move = Move { more: :count(more), fewer: :count(fewer) }
 
+  proved require numbers_every_cell(board, clues, key) and is_answer(board, clues, key.truffles)
+  proved require shows_count(clues, more) and shows_count(clues, fewer)
+  claim if not result { not would_help(board, clues, progress, move) }
+
+  proof works_if_borne_out(board, clues, key.truffles, progress, move)
   not has_own_cell(board, key, step, more, fewer, is_truffle: false)
     and not has_own_cell(board, key, step, fewer, more, is_truffle: true)
     and (has_own_cell(board, key, step, more, fewer, is_truffle: true)

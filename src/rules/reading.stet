@@ -1,9 +1,10 @@
 // How a reader works on a sheet. Only claims use these.
 //
-// At any moment, a reader has made some *progress*, and goes on by making a *move*.
+// At any moment, a reader has made some *progress*, and goes on by making a *move*. The same terms
+// serve for a reader who follows the key, and for one who works in an order of their own.
 import ../board { Board }
 import ../grades { Kind }
-import ../puzzles { Clues, Mark }
+import ../puzzles { Clues, Key, Mark, Reason, Triple }
 import ./answers { has_truffle, shows_count }
 
 // What a reader knows of each cell, or none if it's still *open*. A cell that shows a count is
@@ -14,6 +15,14 @@ pub type Progress = List<Mark?>
 pub spec fn progress_from(clues: Clues, marks: Map<Int, Mark>) -> Progress {
   range_list(0, clues.counts.size)
     .map(cell => if shows_count(clues, cell) { some(Mark.cross) } else { marks.get(cell) })
+}
+
+// Where a reader who follows the key has got to, when they come to this step.
+pub spec fn progress_before(key: Key, step: Int) -> Progress {
+  range_list(0, key.steps.size).map(cell => {
+    mark = if has_truffle(key.truffles, cell) { Mark.truffle } else { Mark.cross }
+    if key.steps[cell] < step { some(mark) } else { none }
+  })
 }
 
 pub spec fn is_open(progress: Progress, cell: Int) -> Bool {
@@ -29,29 +38,84 @@ pub spec fn agrees_with(progress: Progress, layout: [Bool]) -> Bool {
   }
 }
 
-// One side of a comparison. To use a count by itself is to compare it with `nothing`, which touches
-// no cell and needs no truffle. The total acts as one more count, which touches every cell.
-pub type Side = nothing | count(Int) | total
+// One side of a comparison.
+pub type Side =
+  // It touches no cell and needs no truffle. To use a count by itself is to compare it with this.
+  | nothing
+  | count(Int)
+  // Two counts that act as one, in a triple.
+  | pair(Int, Int)
+  // The total as one more count, which touches every cell.
+  | total
 
 // A comparison. The open cells that only `more` touches hold truffles, and those that only `fewer`
 // touches are empty.
 pub data Move { more: Side, fewer: Side }
 
+// A `Reason` is what the key prints, and this is the move that it stands for. The key's last step
+// with the total is no move, since there the reader tries every way to fill the cells that are
+// left.
+pub spec fn move_for(reason: Reason) -> Move? {
+  match reason {
+    :satisfied(count) => Move { more: :nothing, fewer: :count(count) }
+    :crowded(count) => Move { more: :count(count), fewer: :nothing }
+    :comparison(more, fewer) => Move { more: :count(more), fewer: :count(fewer) }
+    :triple(Triple { first, second, third, is_third_ahead }) => if is_third_ahead {
+      Move { more: :count(third), fewer: :pair(first, second) }
+    } else {
+      Move { more: :pair(first, second), fewer: :count(third) }
+    }
+    :total => none
+  }
+}
+
 pub spec fn is_given(clues: Clues, side: Side) -> Bool {
   match side {
     :nothing => true
     :count(count) => shows_count(clues, count)
+    :pair(first, second) => shows_count(clues, first) and shows_count(clues, second)
     :total => clues.total is not none
   }
 }
 
-// Testing the cell's range lets proofs use this on their own lists, whose size has no limit.
 pub spec fn touches(board: Board, side: Side, cell: Int) -> Bool {
+  // This lets proofs ask about their own lists, whose size has no limit.
+  if cell < 0 or cell >= board.cells.size { return false }
+
   match side {
     :nothing => false
-    :count(count) => 0 <= cell < board.cells.size and board.are_neighbors(count, cell)
+    :count(count) => board.are_neighbors(count, cell)
+    :pair(first, second) => board.are_neighbors(first, cell) or board.are_neighbors(second, cell)
     :total => true
   }
+}
+
+pub spec fn share_open_cell(board: Board, progress: Progress, one: Int, other: Int) -> Bool {
+  any cell in 0..progress.size {
+    is_open(progress, cell)
+      and touches(board, :count(one), cell)
+      and touches(board, :count(other), cell)
+  }
+}
+
+// A pair may only face a third count. The two share no open cell, and the third shares one with
+// each.
+pub spec fn is_in_formation(board: Board, progress: Progress, move: Move) -> Bool {
+  match (move.more, move.fewer) {
+    (:pair(first, second), :count(third)) | (:count(third), :pair(first, second)) =>
+      not share_open_cell(board, progress, first, second)
+        and share_open_cell(board, progress, third, first)
+        and share_open_cell(board, progress, third, second)
+    (:pair(_, _), _) | (_, :pair(_, _)) => false
+    else => true
+  }
+}
+
+// The sheet has the move's sides, and they may be compared.
+pub spec fn is_allowed(board: Board, clues: Clues, progress: Progress, move: Move) -> Bool {
+  is_given(clues, move.more)
+    and is_given(clues, move.fewer)
+    and is_in_formation(board, progress, move)
 }
 
 // The cell is open, and one side touches it but the other doesn't.
@@ -72,29 +136,33 @@ pub spec fn own_count(
   own_count(board, progress, side, other, limit - 1) + Int(is_counted)
 }
 
-// Counts the truffles that have been found for a side, among the first `limit` cells.
-pub spec fn found_for(board: Board, progress: Progress, side: Side, limit: Int) -> Int {
+// Counts the truffles that have been found around a count, among the first `limit` cells.
+pub spec fn found_around(board: Board, progress: Progress, count: Int, limit: Int) -> Int {
   if limit <= 0 { return 0 }
-  is_counted = progress.get(limit - 1) is some(some(:truffle)) and touches(board, side, limit - 1)
-  found_for(board, progress, side, limit - 1) + Int(is_counted)
+  is_counted =
+    progress.get(limit - 1) is some(some(:truffle)) and touches(board, :count(count), limit - 1)
+  found_around(board, progress, count, limit - 1) + Int(is_counted)
+}
+
+spec fn count_needs(board: Board, clues: Clues, progress: Progress, count: Int) -> Int {
+  shown = if shows_count(clues, count) { clues.counts[count] else 0 } else { 0 }
+  shown - found_around(board, progress, count, progress.size)
 }
 
 // What a side *needs*: the number that it shows, less the truffles that have been found for it.
 pub spec fn needs(board: Board, clues: Clues, progress: Progress, side: Side) -> Int {
-  shown = match side {
+  match side {
     :nothing => 0
-    :count(count) => if shows_count(clues, count) { clues.counts[count] else 0 } else { 0 }
-    :total => clues.total else 0
+    :count(count) => count_needs(board, clues, progress, count)
+    :pair(first, second) =>
+      count_needs(board, clues, progress, first) + count_needs(board, clues, progress, second)
+    :total => (clues.total else 0) - progress.count(mark => mark is some(:truffle))
   }
-
-  shown - found_for(board, progress, side, progress.size)
 }
 
-// The sheet has both sides, and one needs more than the other by exactly the number of open cells
-// that only it touches.
+// One side needs more than the other by exactly the number of open cells that only it touches.
 pub spec fn works(board: Board, clues: Clues, progress: Progress, move: Move) -> Bool {
-  is_given(clues, move.more)
-    and is_given(clues, move.fewer)
+  is_allowed(board, clues, progress, move)
     and needs(board, clues, progress, move.more) - needs(board, clues, progress, move.fewer)
       == own_count(board, progress, move.more, move.fewer, progress.size)
 }
@@ -125,6 +193,7 @@ pub spec fn is_within(board: Board, progress: Progress, inner: Side, outer: Side
 
 // The total touches every cell, so any comparison of it with a count is nested.
 pub spec fn kind_of(board: Board, progress: Progress, move: Move) -> Kind {
+  if move.more is :pair(_, _) or move.fewer is :pair(_, _) { return :triple }
   if move.more is :nothing or move.fewer is :nothing { return :single }
   is_nested = is_within(board, progress, move.more, move.fewer)
     or is_within(board, progress, move.fewer, move.more)

@@ -1,33 +1,10 @@
 // What a grade promises, as a reader understands it. Only claims use these.
 import ../board { Board }
 import ../grades { Grade, Kind }
-import ../puzzles { Clues, Key, Mark, Reason }
-import ./answers { shows_count }
-import ./reading { difficulty }
-import ./sound_keys { does_as_told, has_true_reason, is_open, is_true, told_by }
-
-// Every open neighbor of one count also touches the other.
-pub spec fn is_within(board: Board, key: Key, step: Int, inner: Int, outer: Int) -> Bool {
-  every cell in 0..key.steps.size {
-    if is_open(key, step, cell) and board.are_neighbors(inner, cell) {
-      board.are_neighbors(outer, cell)
-    }
-  }
-}
-
-// The kind of step that this reason would make, if it were used at this step.
-pub spec fn kind_of(board: Board, key: Key, step: Int, reason: Reason) -> Kind? {
-  match reason {
-    :satisfied(_) | :crowded(_) => Kind.single
-    :comparison(more, fewer) => if is_within(board, key, step, more, fewer)
-        or is_within(board, key, step, fewer, more) {
-      Kind.nested
-    } else {
-      Kind.crossing
-    }
-    :triple(_) => Kind.triple
-    :total => none
-  }
+import ../puzzles { Clues, Key, Mark }
+import ./reading {
+  Reader, Work, after_moves, can_make, difficulty, gets_stuck, is_open, kind_of, move_for,
+  nothing_helps, open_count, progress_before, progress_from,
 }
 
 pub spec fn hardest_kind(grade: Grade) -> Kind {
@@ -43,17 +20,14 @@ pub spec fn skill_of(grade: Grade?) -> Kind {
   if grade is some(printed) { hardest_kind(printed) } else { :nested }
 }
 
-pub spec fn is_easier(board: Board, key: Key, step: Int, reason: Reason, than: Kind) -> Bool {
-  kind_of(board, key, step, reason) is some(kind) and difficulty(kind) < difficulty(than)
+// The kind of the move that the key makes at this step. The total's step is of none.
+pub spec fn kind_at(board: Board, key: Key, step: Int) -> Kind? {
+  if step < 1 or step > key.reasons.size { return none }
+  move = move_for(key.reasons[step - 1]) else return none
+  kind_of(board, progress_before(key, step), move)
 }
 
-// The reason is true at this step, and would decide a cell.
-pub spec fn would_help(board: Board, clues: Clues, key: Key, step: Int, reason: Reason) -> Bool {
-  is_true(board, clues, key, step, reason) and any cell in 0..key.steps.size {
-    is_open(key, step, cell) and told_by(board, key, reason, cell) is not none
-  }
-}
-
+// No easier kind of step would decide a cell anywhere on the board, without the total.
 pub spec fn nothing_easier_helps(
   board: Board,
   clues: Clues,
@@ -61,31 +35,19 @@ pub spec fn nothing_easier_helps(
   step: Int,
   kind: Kind,
 ) -> Bool {
-  every reason: Reason {
-    if is_easier(board, key, step, reason, kind) { not would_help(board, clues, key, step, reason) }
-  }
+  nothing_helps(board, clues, Reader { lacks: kind, uses_total: false }, progress_before(key, step))
 }
 
 // Unless it's the total's, the step is of a kind that the grade allows, and of the easiest kind
-// that would decide a cell anywhere on the board.
+// that would help.
 pub spec fn suits_grade(board: Board, clues: Clues, key: Key, step: Int, grade: Grade) -> Bool {
-  if 1 <= step <= key.reasons.size
-      and kind_of(board, key, step, key.reasons[step - 1]) is some(kind) {
-    difficulty(kind) <= difficulty(hardest_kind(grade))
-      and nothing_easier_helps(board, clues, key, step, kind)
-  } else {
-    true
-  }
-}
-
-pub spec fn open_count(key: Key, step: Int) -> Int {
-  key.steps.count(decided_at => decided_at >= step)
+  kind = kind_at(board, key, step) else return true
+  difficulty(kind) <= difficulty(hardest_kind(grade))
+    and nothing_easier_helps(board, clues, key, step, kind)
 }
 
 pub spec fn is_hard_step(board: Board, key: Key, step: Int, grade: Grade) -> Bool {
-  1 <= step <= key.reasons.size
-    and kind_of(board, key, step, key.reasons[step - 1]) == hardest_kind(grade)
-    and open_count(key, step) > 6
+  kind_at(board, key, step) == hardest_kind(grade) and open_count(progress_before(key, step)) > 6
 }
 
 // Counts the hard steps, up to and including `last`.
@@ -99,45 +61,27 @@ pub spec fn has_grade(board: Board, clues: Clues, key: Key, grade: Grade) -> Boo
     and every step in 1..key.reasons.size + 1 { suits_grade(board, clues, key, step, grade) }
 }
 
-// A reader's own work on a sheet, in any order, with just the kinds of step that are easier than
-// this one. It's set down as a key is, and a cell that's still open has a number after the last
-// step's. The marks of a head start are there before the first step.
-pub spec fn is_easier_work(
-  board: Board,
-  clues: Clues,
-  marks: Map<Int, Mark>,
-  work: Key,
-  kind: Kind,
-) -> Bool {
-  work.steps.size == board.cells.size
-    and work.truffles.size == board.cells.size
-    and every cell in 0..work.steps.size {
-      if shows_count(clues, cell) {
-        work.steps[cell] == 0 and not work.truffles[cell]
-      } else if marks.get(cell) is some(mark) {
-        work.steps[cell] == 0 and work.truffles[cell] == (mark is :truffle)
-      } else {
-        work.steps[cell] >= 1
-      }
-    }
-    and every step in 1..work.reasons.size + 1 {
-      is_easier(board, work, step, work.reasons[step - 1], kind)
-        and has_true_reason(board, clues, work, step)
-        and does_as_told(board, work, step)
-    }
-}
-
+// From these marks, a reader who lacks the grade's hardest kind, and leaves any total alone, gets
+// stuck with more than six cells open.
 pub spec fn easier_kinds_get_stuck(
   board: Board,
   clues: Clues,
   marks: Map<Int, Mark>,
   grade: Grade,
 ) -> Bool {
-  every work: Key {
-    if is_easier_work(board, clues, marks, work, hardest_kind(grade)) {
-      open_count(work, work.reasons.size + 1) > 6
-    }
-  }
+  reader = Reader { lacks: hardest_kind(grade), uses_total: false }
+  gets_stuck(board, clues, reader, progress_from(clues, marks))
+}
+
+// The same of one who treats the total as one more count, with or without a grade.
+pub spec fn stuck_despite_total(
+  board: Board,
+  clues: Clues,
+  marks: Map<Int, Mark>,
+  grade: Grade?,
+) -> Bool {
+  reader = Reader { lacks: skill_of(grade), uses_total: true }
+  gets_stuck(board, clues, reader, progress_from(clues, marks))
 }
 
 // A reader who takes one count at a time never gets some cell that the key decides by a comparison.
@@ -147,10 +91,11 @@ pub spec fn single_counts_get_stuck(
   marks: Map<Int, Mark>,
   key: Key,
 ) -> Bool {
-  every work: Key {
-    if is_easier_work(board, clues, marks, work, :nested) {
+  (reader, start) = (Reader { lacks: :nested, uses_total: false }, progress_from(clues, marks))
+  every work: Work {
+    if can_make(board, clues, reader, start, work.moves) {
       any cell in 0..key.steps.size {
-        is_open(work, work.reasons.size + 1, cell)
+        is_open(after_moves(board, start, work.moves), cell)
           and key.reasons.get(key.steps[cell] - 1) is some(:comparison(_, _))
       }
     }
