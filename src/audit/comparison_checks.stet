@@ -1,7 +1,8 @@
 // The part of the audit that checks that a step deserves to be called a comparison.
 import ../board { Board }
+import ../proofs/lone_counts { cell_stays_in_doubt }
 import ../puzzles { Clues, Key, Triple }
-import ../rules/answers { is_answer, obeys_count, shows_count, truffles_around }
+import ../rules/answers { is_answer, shows_count }
 import ../rules/reading { is_in_formation, is_open, move_for, progress_before, share_open_cell }
 import ../rules/sound_keys {
   has_true_reason, is_real_if_comparison, leaves_in_doubt, no_count_helps, numbers_every_cell,
@@ -53,7 +54,8 @@ pub fn any_count_helps(board: Board, clues: Clues, key: Key, step: Int) -> Bool 
       }
     }
   } by {
-    cell_stays_in_doubt(board, clues, key, step, count, cell)
+    opposite = open_neighbor(board, key, step, count, is_truffle: not key.truffles[cell])
+    cell_stays_in_doubt(board, clues, key, step, count, cell, opposite)
   }
 
   false
@@ -69,53 +71,4 @@ fn open_neighbor(board: Board, key: Key, step: Int, count: Int, is_truffle: Bool
   board.neighbors[count].first_where(
     near => key.steps[near] >= step and key.truffles[near] == is_truffle
   )
-}
-
-// A count doesn't notice a change to a cell that it doesn't touch. Nor does it notice one to a
-// neighbor, if another open neighbor changes the opposite way.
-proof fn cell_stays_in_doubt(
-  board: Board,
-  clues: Clues,
-  key: Key,
-  step: Int,
-  count: Int,
-  cell: Int,
-) {
-  require numbers_every_cell(board, clues, key), obeys_count(board, clues, key.truffles, count)
-  require step >= 1, shows_count(clues, count), is_open(progress_before(key, step), cell)
-  require not helps_alone(board, key, step, count)
-  claim leaves_in_doubt(board, clues, key, step, count, cell)
-
-  is_truffle = key.truffles[cell]
-  flipped = key.truffles.with_item_at(cell, not is_truffle)
-  change_moves_count(board, key.truffles, cell, not is_truffle, count, board.cells.size)
-  if board.are_neighbors(count, cell)
-      and open_neighbor(board, key, step, count, not is_truffle) is some(other) {
-    change_moves_count(board, flipped, other, is_truffle, count, board.cells.size)
-
-    // This is the layout that the count can't tell from the key's.
-    prove obeys_count(board, clues, flipped.with_item_at(other, is_truffle), count)
-  }
-}
-
-proof fn change_moves_count(
-  board: Board,
-  layout: [Bool],
-  cell: Int,
-  is_truffle: Bool,
-  count: Int,
-  limit: Int,
-) {
-  require 0 <= cell < layout.size, 0 <= limit <= layout.size
-  claim truffles_around(board, layout.with_item_at(cell, is_truffle), count, limit)
-      - truffles_around(board, layout, count, limit)
-    == if cell < limit and board.are_neighbors(count, cell) {
-      Int(is_truffle) - Int(layout[cell])
-    } else {
-      0
-    }
-
-  if limit > 0 {
-    change_moves_count(board, layout, cell, is_truffle, count, limit - 1)
-  }
 }
