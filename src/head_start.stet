@@ -1,10 +1,10 @@
 // Does a puzzle's opening for the reader.
 import ./audit { Puzzle }
-import ./proofs/skilled_steps { stuck_at_comparison, stuck_at_hard_step }
+import ./proofs/skilled_steps { skilled_steps_are_needed }
 import ./puzzles { Key, Mark }
-import ./rules/sound_keys { shows_first_steps }
-import ./rules/true_grades {
-  easier_kinds_get_stuck, is_hard_step, single_counts_get_stuck, stuck_despite_total,
+import ./rules/fair_starts {
+  is_skilled_step, shows_first_steps, still_needs_skill, stops_at_last_skilled_step,
+  stops_at_shortcut,
 }
 import ./shortcuts { has_shortcut }
 import ./step_kinds { is_hard }
@@ -14,22 +14,6 @@ import ./step_kinds { is_hard }
 pub fn steps_to_give(puzzle: Puzzle, asked: Size) -> Int {
   claim 0 <= result <= asked
 
-  // With no total, it leaves a step that calls for that skill, and stops short only where one more
-  // step would leave none.
-  claim if puzzle.clues.total is none {
-    (result == 0 or leaves_skilled_step(puzzle, result))
-      and (result == asked or not leaves_skilled_step(puzzle, result + 1))
-  }
-
-  // With a total, any longer start would let a reader get around the skill.
-  claim if puzzle.clues.total is not none {
-    every longer in result + 1..asked + 1 {
-      any filled: Map<Int, Mark> {
-        shows_first_steps(puzzle.key, filled, longer) and not still_needs_skill(puzzle, filled)
-      }
-    }
-  }
-
   // Whatever it fills in, the puzzle is never easier than it's said to be.
   claim every filled: Map<Int, Mark> {
     if result > 0 and shows_first_steps(puzzle.key, filled, result) {
@@ -37,28 +21,24 @@ pub fn steps_to_give(puzzle: Puzzle, asked: Size) -> Int {
     }
   }
 
-  if puzzle.clues.total is not none { return steps_without_shortcut(puzzle, asked) }
-
-  // With no total, there's no way around the key's last skilled step.
-  for step in reverse 1..puzzle.key.reasons.size + 1 {
-    if calls_for_skill(puzzle, step) {
-      given = min(asked, step - 1)
-      prove every filled: Map<Int, Mark> {
-        if shows_first_steps(puzzle.key, filled, given) { still_needs_skill(puzzle, filled) }
-      } by {
-        step_is_needed(puzzle, filled, given, step)
-      }
-
-      return given
-    }
+  // It stops short only where the sheet's rule says to.
+  claim match puzzle.clues.total {
+    some(_) => stops_at_shortcut(puzzle, asked, result)
+    none => stops_at_last_skilled_step(puzzle, asked, result)
   }
 
-  0
+  proof skilled_steps_are_needed(puzzle)
+  match puzzle.clues.total {
+    some(_) => steps_before_shortcut(puzzle, asked)
+    none => steps_before_last_skilled_step(puzzle, asked)
+  }
 }
 
-// The total can do the work of a step that's still to come, so the key alone doesn't say where to
-// stop.
-fn steps_without_shortcut(puzzle: Puzzle, asked: Size) -> Int {
+// The rule for a sheet with a total. The total can do the work of a step that's still to come, so
+// the key alone doesn't say where to stop, and each length has to be tried.
+fn steps_before_shortcut(puzzle: Puzzle, asked: Size) -> Int {
+  claim 0 <= result <= asked and stops_at_shortcut(puzzle, asked, result)
+
   for given in reverse 1..asked + 1 {
     if not has_shortcut(puzzle, marks(puzzle.key, given)) { return given }
   }
@@ -66,46 +46,27 @@ fn steps_without_shortcut(puzzle: Puzzle, asked: Size) -> Int {
   0
 }
 
+// The rule for a sheet with no total. Nothing gets a reader around a skilled step there, so it's
+// enough to leave the key's last. The other rule would ask too much: it keeps more than six cells
+// open since the total could finish those, but here even the last few can need a comparison. It
+// would shorten some of these head starts, and so change sheets that may be in print.
+fn steps_before_last_skilled_step(puzzle: Puzzle, asked: Size) -> Int {
+  claim 0 <= result <= asked and stops_at_last_skilled_step(puzzle, asked, result)
+
+  for step in reverse 1..puzzle.key.reasons.size + 1 {
+    if calls_for_skill(puzzle, step) { return min(asked, step - 1) }
+  }
+
+  0
+}
+
 // A grade is only true while a hard step is left, and any puzzle has to need a comparison.
 fn calls_for_skill(puzzle: Puzzle, step: Int) -> Bool {
+  claim result == is_skilled_step(puzzle, step)
+
   match puzzle.grade {
     some(grade) => is_hard(puzzle.board, puzzle.key, step, grade)
     none => puzzle.key.reasons[step - 1] is :comparison(_, _)
-  }
-}
-
-spec fn leaves_skilled_step(puzzle: Puzzle, given: Int) -> Bool {
-  any step in 1..puzzle.key.reasons.size + 1 { step > given and is_skilled_step(puzzle, step) }
-}
-
-spec fn is_skilled_step(puzzle: Puzzle, step: Int) -> Bool {
-  1 <= step <= puzzle.key.reasons.size and match puzzle.grade {
-    some(grade) => is_hard_step(puzzle.board, puzzle.key, step, grade)
-    none => puzzle.key.reasons[step - 1] is :comparison(_, _)
-  }
-}
-
-// A reader who starts from these marks can't get around the skill, in whatever order they work.
-pub spec fn still_needs_skill(puzzle: Puzzle, filled: Map<Int, Mark>) -> Bool {
-  if puzzle.clues.total is not none {
-    return stuck_despite_total(puzzle.board, puzzle.clues, filled, puzzle.grade)
-  }
-
-  match puzzle.grade {
-    some(grade) => easier_kinds_get_stuck(puzzle.board, puzzle.clues, filled, grade)
-    none => single_counts_get_stuck(puzzle.board, puzzle.clues, filled, puzzle.key)
-  }
-}
-
-proof fn step_is_needed(puzzle: Puzzle, filled: Map<Int, Mark>, given: Int, step: Int) {
-  require shows_first_steps(puzzle.key, filled, given), given < step, is_skilled_step(puzzle, step)
-  require puzzle.clues.total is none
-  claim still_needs_skill(puzzle, filled)
-
-  match puzzle.grade {
-    some(grade) =>
-      stuck_at_hard_step(puzzle.board, puzzle.clues, puzzle.key, grade, filled, given, step)
-    none => stuck_at_comparison(puzzle.board, puzzle.clues, puzzle.key, filled, given, step)
   }
 }
 

@@ -7,7 +7,7 @@ import ./head_start
 import ./key_page
 import ./maker { Ending, Recipe }
 import ./puzzles { Mark }
-import ./rules/sound_keys { shows_first_steps }
+import ./rules/fair_starts { shows_first_steps, still_needs_skill }
 import ./sheet
 import ./tilings { Scale, Tiling }
 
@@ -33,9 +33,7 @@ claim before sheet.draw(_, _, _, _, marks) {
 
 // They never make the grade untrue, or spare the reader every comparison.
 claim before sheet.draw(_, _, _, _, marks) {
-  any maker.make(_) returned made {
-    marks.is_empty() or head_start.still_needs_skill(made, marks)
-  }
+  any maker.make(_) returned made { marks.is_empty() or still_needs_skill(made, marks) }
 }
 
 // It's the same puzzle on both, since only one is made.

@@ -6,11 +6,11 @@ import ./grades { Kind }
 import ./proofs/arithmetic { works_if_borne_out }
 import ./proofs/dead_ends { is_behind, stuck_behind_dead_end, work_goes_on }
 import ./puzzles { Clues, Mark, max_last_cells }
+import ./rules/fair_starts { skill_of }
 import ./rules/reading {
   Move, Progress, Reader, Side, after_move, after_moves, agrees_with, can_make, gets_stuck,
   is_given, is_own, knows, progress_from, touches, would_help,
 }
-import ./rules/true_grades { skill_of }
 
 // One order of work stands for them all, as proofs/dead_ends.stet shows.
 pub fn has_shortcut(puzzle: Puzzle, marks: Map<Int, Mark>) -> Bool {

@@ -1,14 +1,18 @@
 // Proves that a reader can't get around a step that calls for a puzzle's skill. The key takes such
 // a step only when nothing easier helps, so for a reader who lacks the skill, it's at a dead end.
+import ../audit { Puzzle }
 import ../board { Board }
 import ../grades { Grade }
 import ../puzzles { Clues, Key, Mark }
 import ../rules/answers { is_answer }
+import ../rules/fair_starts {
+  is_skilled_step, leaves_skilled_step, shows_first_steps, single_counts_get_stuck,
+  still_needs_skill,
+}
 import ../rules/reading { Reader, Work, after_moves, can_make, progress_before, progress_from }
-import ../rules/sound_keys { no_count_helps, numbers_every_cell, shows_first_steps }
+import ../rules/sound_keys { no_count_helps, numbers_every_cell }
 import ../rules/true_grades {
   easier_kinds_get_stuck, hard_steps, hardest_kind, has_grade, is_hard_step,
-  single_counts_get_stuck,
 }
 import ./dead_ends { is_behind, stuck_behind_dead_end, work_stays_behind }
 import ./lone_counts { singles_are_no_help }
@@ -30,7 +34,7 @@ spec fn last_hard_step(board: Board, key: Key, grade: Grade, last: Int) -> Int {
 }
 
 // One hard step is enough, if it comes after the `given` steps of a head start.
-pub proof fn stuck_at_hard_step(
+proof fn stuck_at_hard_step(
   board: Board,
   clues: Clues,
   key: Key,
@@ -50,7 +54,7 @@ pub proof fn stuck_at_hard_step(
 }
 
 // The same for any comparison, and a reader who takes one count at a time.
-pub proof fn stuck_at_comparison(
+proof fn stuck_at_comparison(
   board: Board,
   clues: Clues,
   key: Key,
@@ -73,5 +77,36 @@ pub proof fn stuck_at_comparison(
     }
   } by {
     work_stays_behind(board, clues, key.truffles, reader, end, start, work.moves)
+  }
+}
+
+// With no total, any head start that leaves a skilled step is fair.
+pub proof fn skilled_steps_are_needed(puzzle: Puzzle) {
+  claim every given: Int {
+    every marks: Map<Int, Mark> {
+      if puzzle.clues.total is none
+          and leaves_skilled_step(puzzle, given)
+          and shows_first_steps(puzzle.key, marks, given) {
+        still_needs_skill(puzzle, marks)
+      }
+    }
+  } by {
+    prove every step in 1..puzzle.key.reasons.size + 1 {
+      if given < step and is_skilled_step(puzzle, step) { still_needs_skill(puzzle, marks) }
+    } by {
+      step_is_needed(puzzle, marks, given, step)
+    }
+  }
+}
+
+proof fn step_is_needed(puzzle: Puzzle, marks: Map<Int, Mark>, given: Int, step: Int) {
+  require shows_first_steps(puzzle.key, marks, given), given < step, is_skilled_step(puzzle, step)
+  require puzzle.clues.total is none
+  claim still_needs_skill(puzzle, marks)
+
+  match puzzle.grade {
+    some(grade) =>
+      stuck_at_hard_step(puzzle.board, puzzle.clues, puzzle.key, grade, marks, given, step)
+    none => stuck_at_comparison(puzzle.board, puzzle.clues, puzzle.key, marks, given, step)
   }
 }

@@ -1,6 +1,6 @@
 // What a key has to do for a reader who follows it. Only claims use these.
 import ../board { Board }
-import ../puzzles { Clues, Key, Mark, Reason }
+import ../puzzles { Clues, Key, Reason }
 import ./answers { has_truffle, is_answer, obeys_count, obeys_counts, obeys_total, shows_count }
 import ./reading {
   Side, after_move, agrees_with, is_open, move_for, progress_before, share_open_cell, works,
@@ -127,13 +127,5 @@ pub spec fn last_cells_touch_counts(board: Board, clues: Clues, key: Key) -> Boo
         board.are_neighbors(cell, near) and shows_count(clues, near)
       }
     }
-  }
-}
-
-// The marks are in just the cells of the key's first steps, and each agrees with the key.
-pub spec fn shows_first_steps(key: Key, marks: Map<Int, Mark>, step_count: Int) -> Bool {
-  every cell: Int {
-    marks.has(cell) == (0 <= cell < key.steps.size and 1 <= key.steps[cell] <= step_count)
-      and if marks.get(cell) is some(mark) { (mark is :truffle) == has_truffle(key.truffles, cell) }
   }
 }

@@ -3,8 +3,8 @@ import ../board { Board }
 import ../grades { Grade, Kind }
 import ../puzzles { Clues, Key, Mark }
 import ./reading {
-  Reader, Work, after_moves, can_make, difficulty, gets_stuck, is_open, kind_of, move_for,
-  nothing_helps, open_count, progress_before, progress_from,
+  Reader, difficulty, gets_stuck, kind_of, move_for, nothing_helps, open_count, progress_before,
+  progress_from,
 }
 
 pub spec fn hardest_kind(grade: Grade) -> Kind {
@@ -13,11 +13,6 @@ pub spec fn hardest_kind(grade: Grade) -> Kind {
     :tricky => :crossing
     :fiendish => :triple
   }
-}
-
-// The kind of step that a reader can't do without. With no grade, that's any comparison.
-pub spec fn skill_of(grade: Grade?) -> Kind {
-  if grade is some(printed) { hardest_kind(printed) } else { :nested }
 }
 
 // The kind of the move that the key makes at this step. The total's step is of none.
@@ -71,33 +66,4 @@ pub spec fn easier_kinds_get_stuck(
 ) -> Bool {
   reader = Reader { lacks: hardest_kind(grade), uses_total: false }
   gets_stuck(board, clues, reader, progress_from(clues, marks))
-}
-
-// The same of one who treats the total as one more count, with or without a grade.
-pub spec fn stuck_despite_total(
-  board: Board,
-  clues: Clues,
-  marks: Map<Int, Mark>,
-  grade: Grade?,
-) -> Bool {
-  reader = Reader { lacks: skill_of(grade), uses_total: true }
-  gets_stuck(board, clues, reader, progress_from(clues, marks))
-}
-
-// A reader who takes one count at a time never gets some cell that the key decides by a comparison.
-pub spec fn single_counts_get_stuck(
-  board: Board,
-  clues: Clues,
-  marks: Map<Int, Mark>,
-  key: Key,
-) -> Bool {
-  (reader, start) = (Reader { lacks: :nested, uses_total: false }, progress_from(clues, marks))
-  every work: Work {
-    if can_make(board, clues, reader, start, work.moves) {
-      any cell in 0..key.steps.size {
-        is_open(after_moves(board, start, work.moves), cell)
-          and key.reasons.get(key.steps[cell] - 1) is some(:comparison(_, _))
-      }
-    }
-  }
 }
