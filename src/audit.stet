@@ -80,13 +80,6 @@ pub fn approve(
   if not has_right_counts(board, clues, key.truffles) { fail Flaw.wrong_count }
   if not has_right_total(clues, key.truffles) { fail Flaw.wrong_total }
   for step in 1..key.reasons.size + 1 {
-    invariant every done in 1..step { needs_no_guess(board, clues, key, done) }
-    invariant every done in 1..step {
-      has_true_reason(board, clues, key, done) and does_as_told(board, key, done)
-    }
-
-    invariant every done in 1..step { is_real_if_comparison(board, clues, key, done) }
-
     if not is_justified(board, clues, key, step) { fail Flaw.unjustified_step }
     if is_needless_comparison(board, clues, key, step) { fail Flaw.needless_comparison }
   }

@@ -31,6 +31,8 @@ pub fn has_shortcut(puzzle: Puzzle, marks: Map<Int, Mark>) -> Bool {
   spec var moves: List<Move> = []
   while progress.count(mark => mark is none) > max_last_cells {
     invariant agrees_with(progress, puzzle.key.truffles), is_behind(start, progress)
+
+    // `moves` is a way for the reader to get this far, so it's the short cut if the loop ends.
     invariant can_make(puzzle.board, puzzle.clues, reader, start, moves)
     invariant progress == after_moves(puzzle.board, start, moves)
 
@@ -46,7 +48,6 @@ pub fn has_shortcut(puzzle: Puzzle, marks: Map<Int, Mark>) -> Bool {
       return false
     }
 
-    // The reader can make `moves`, so they're the short cut if the loop ends.
     proof works_if_borne_out(puzzle.board, puzzle.clues, puzzle.key.truffles, progress, move)
     proof work_goes_on(puzzle.board, puzzle.clues, reader, start, moves, move)
     spec moves = moves + [move]

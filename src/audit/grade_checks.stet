@@ -7,7 +7,7 @@ import ../puzzles { Clues, Key }
 import ../rules/answers { is_answer, shows_count }
 import ../rules/reading { Move, Reader, knows, progress_before, would_help }
 import ../rules/sound_keys { numbers_every_cell }
-import ../rules/true_grades { has_grade, nothing_easier_helps, suits_grade }
+import ../rules/true_grades { has_grade, nothing_easier_helps }
 import ../step_kinds { hard_step_count, kind_of_pair, kind_of_step }
 import ./comparison_checks { any_count_helps }
 
@@ -16,8 +16,6 @@ pub fn deserves_grade(board: Board, clues: Clues, key: Key, grade: Grade) -> Boo
   claim if result { has_grade(board, clues, key, grade) }
 
   for step in 1..key.reasons.size + 1 {
-    invariant every done in 1..step { suits_grade(board, clues, key, done, grade) }
-
     kind = kind_of_step(board, key, step) else continue
     if grade.hardest.is_easier_than(kind) or easier_kind_helps(board, clues, key, step, kind) {
       return false

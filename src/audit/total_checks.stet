@@ -18,11 +18,7 @@ pub fn is_settled_by_total(board: Board, clues: Clues, key: Key) -> Bool {
   }
 
   layouts = endings(key) else return false
-  for at, layout in layouts {
-    invariant every tried in layouts[..at] {
-      if is_answer(board, clues, tried) { tried == key.truffles }
-    }
-
+  for layout in layouts {
     fits = has_right_total(clues, layout) and has_right_counts(board, clues, layout)
     if fits and layout != key.truffles { return false }
   }

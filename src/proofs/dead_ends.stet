@@ -6,7 +6,7 @@ import ../puzzles { Clues }
 import ../rules/answers { is_answer }
 import ../rules/reading {
   Move, Progress, Reader, Work, after_move, after_moves, agrees_with, can_make, gets_stuck, knows,
-  nothing_helps, open_count, works, would_help,
+  nothing_helps, open_count, works,
 }
 import ./arithmetic { works_if_borne_out }
 
@@ -46,7 +46,6 @@ pub proof fn stuck_behind_dead_end(
     }
   } by {
     work_stays_behind(board, clues, answer, reader, end, start, work.moves)
-    more_stay_open(after_moves(board, start, work.moves), end, end.size)
   }
 }
 
@@ -87,14 +86,6 @@ proof fn move_stays_behind(
   works_if_borne_out(board, clues, answer, progress, move)
   works_if_borne_out(board, clues, answer, end, move)
   prove knows(board, reader, end, move)
-  prove not would_help(board, clues, end, move)
-}
-
-proof fn more_stay_open(progress: Progress, later: Progress, limit: Int) {
-  require is_behind(progress, later), 0 <= limit <= later.size
-  claim later[..limit].count(mark => mark is none) <= progress[..limit].count(mark => mark is none)
-
-  if limit > 0 { more_stay_open(progress, later, limit - 1) }
 }
 
 // A move that helps takes the reader's work one move further.
@@ -113,6 +104,4 @@ pub proof fn work_goes_on(
 
   claim can_make(board, clues, reader, start, moves + [move])
   claim after_moves(board, start, moves + [move]) == after_move(board, progress, move)
-
-  prove identical((moves + [move])[..moves.size], moves)
 }

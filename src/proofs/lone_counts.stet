@@ -106,6 +106,7 @@ proof fn single_is_no_help(
       bears_out(board, layout, progress, move, layout.size)
     }
   } by {
+    // The same lemma, the other way round: the move works, so this layout bears it out too.
     works_if_borne_out(board, clues, layout, progress, move)
   }
 }
