@@ -9,7 +9,7 @@ pub data Clues {
   total: Int? = none,
 }
 
-// What a head start puts in a cell. A cross says that it's empty.
+// What a head start or a reader puts in a cell. A cross says that it's empty.
 pub type Mark = truffle | cross
 
 // Why some cells can be decided. Each Int is a cell that shows a count.

@@ -1,7 +1,9 @@
-// How a reader works on a sheet. Only claims use these.
+// How a reader works on a sheet. Only claims use these functions.
 //
 // At any moment, a reader has made some *progress*, and goes on by making a *move*. The same terms
-// serve for a reader who follows the key, and for one who works in an order of their own.
+// serve for a reader who follows the key, and for one who works in an order of their own. A `Key`,
+// its `Reason`s and a head start's marks are just what gets printed, so `progress_before`,
+// `move_for` and `progress_from` put each of them in these terms.
 import ../board { Board }
 import ../grades { Kind }
 import ../puzzles { Clues, Key, Mark, Reason, Triple }
@@ -52,9 +54,9 @@ pub type Side =
 // touches are empty.
 pub data Move { more: Side, fewer: Side }
 
-// A `Reason` is what the key prints, and this is the move that it stands for. The key's last step
-// with the total is no move, since there the reader tries every way to fill the cells that are
-// left.
+// A reader has moves that no key prints, since they may use the total as a count. And the key has
+// one step that's no move, since in the total's step the reader tries every way to fill the last
+// cells.
 pub spec fn move_for(reason: Reason) -> Move? {
   match reason {
     :satisfied(count) => Move { more: :nothing, fewer: :count(count) }
